@@ -1,8 +1,17 @@
 // Reads a design from its text, which has one line for each row of cells.
+import csv
 import unicode
 import ./design { Color, Design }
 
-pub type Problem = not_text | no_cells | uneven_row(line_number: Int, cells: Int, expected: Int)
+// How a line is divided into cells: `RRB`, `red red blue` or `dark red,dark red,blue`.
+pub type Format = letters | words | csv
+
+pub type Problem =
+  | not_text
+  | no_cells
+  | uneven_row(line_number: Int, cells: Int, expected: Int)
+  | empty_cell(line_number: Int, column: Int)
+  | bad_csv(line_number: Int, csv.ErrorKind)
 
 pub fn Problem.message(self) -> Text {
   match self {
@@ -10,21 +19,33 @@ pub fn Problem.message(self) -> Text {
     :no_cells => "the design has no cells"
     :uneven_row(line_number, cells, expected) =>
       "line {line_number} has {cells.with_noun("cell")}, but the first row has {expected}"
+    :empty_cell(line_number, column) => "line {line_number} has no color in column {column}"
+    :bad_csv(line_number, kind) => "line {line_number} isn't valid CSV: {kind.message()}"
   }
 }
 
-pub fn read(bytes: [u8]) -> Design {
+// Guesses the format if none is given.
+pub fn read(bytes: [u8], format: Format? = none) -> Design {
   raw = bytes.utf8() else fail Problem.not_text
 
   // An accented letter is one color however it's encoded, and some programs end lines with just CR.
   text = unicode.nfc(raw).replace("\r\n", "\n").replace("\r", "\n")
+  lines = text.lines()
+  separator = find_separator(lines)
+  chosen = format else guess_format(lines, separator)
 
   var palette = Map<Text, Color>(), rows = List<List<Color>>()
-  for index, line in text.lines() {
+  for index, line in lines {
+    line_number = index + 1
     if unicode.trim(line).is_empty() { continue }
-    names = letters(line)
+    names = match chosen {
+      :letters => letters(line)
+      :words => unicode.words(line).map(word => Text(word))
+      :csv => csv_cells(line, separator else ',', line_number)
+    }
+
     if rows.first() is some(first) and names.size != first.size {
-      fail Problem.uneven_row(index + 1, names.size, first.size)
+      fail Problem.uneven_row(line_number, names.size, first.size)
     }
 
     rows.push(names.map(name => color_named(edit palette, name)))
@@ -34,9 +55,28 @@ pub fn read(bytes: [u8]) -> Design {
   Design { rows }
 }
 
+// A tab comes last, since it may only be padding around one of the others.
+const separators: List<csv.Separator> = [',', ';', '\t']
+
+fn find_separator(lines: [Str]) -> csv.Separator? {
+  separators.first_where(separator => lines.any(line => unicode.trim(line).has(separator)))
+}
+
+fn guess_format(lines: [Str], separator: csv.Separator?) -> Format {
+  if separator is not none { return :csv }
+  if lines.any(line => unicode.words(line).size > 1) { :words } else { :letters }
+}
+
 // A letter is whatever a person sees as one character, such as an emoji. A space is never a color.
 fn letters(line: Str) -> List<Text> {
   unicode.words(line).flat_map(word => unicode.graphemes(word).map(letter => Text(letter)))
+}
+
+fn csv_cells(line: Str, separator: csv.Separator, line_number: Int) -> List<Text> {
+  rows = csv.rows(line, separator) catch e { fail Problem.bad_csv(line_number, e.kind) }
+  names = rows.flat_map(row => row.map(cell => Text(unicode.trim(cell))))
+  if names.find("") is some(index) { fail Problem.empty_cell(line_number, index + 1) }
+  names
 }
 
 fn color_named(edit palette: Map<Text, Color>, name: Str) -> Color {

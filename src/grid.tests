@@ -1,6 +1,6 @@
 // Writes a design back as color numbers, with a slash between rows.
-fn numbered(text: Str) -> Text {
-  read(text).rows.map(row => row.map(color => "{Int(color)}").join("")).join("/")
+fn numbered(text: Str, format: Format? = none) -> Text {
+  read(text, format).rows.map(row => row.map(color => "{Int(color)}").join("")).join("/")
 }
 
 test "each letter is a cell, and equal letters have the same color" {
@@ -25,6 +25,41 @@ test "a design has to be a rectangle of cells" {
   expect read([0xff, 0xfe]) fails :not_text
 }
 
-test "any text is read or refused, without a panic" (text: Text) {
-  _ = read(text) catch _ { return }
+test "colors can be words" {
+  expect numbered("red  red blue\n#fff red red") == "001/200"
+  expect numbered("1 12 2\n12 1 1") == "012/100"
+}
+
+test "colors can come from a spreadsheet" {
+  expect numbered("dark red,dark blue\ndark blue, dark red ") == "01/10"
+  expect numbered("1;2\n2;1") == "01/10"
+  expect numbered("dark red\tdark blue\ndark blue\tdark red") == "01/10"
+  expect numbered("red,\tblue\nblue,\tred") == "01/10"
+  expect numbered("\"red, dark\",blue\n\"blue\",red") == "01/12"
+}
+
+test "a spreadsheet's cells all need a color" {
+  expect read("a,b,c\na, ,c") fails :empty_cell(2, 2)
+  expect read("a,b,\na,b,") fails :empty_cell(1, 3)
+  expect read("a\tb\n\tb") fails :empty_cell(2, 1)
+  expect read("a,b\n\"a,b") fails :bad_csv(2, :unclosed_quote)
+}
+
+test "a format that's given overrides the guess" {
+  expect numbered(".,.\n,.;", :letters) == "010/102"
+  expect numbered("AAB BAA", :letters) == "001100"
+  expect numbered("red\ntan\nred", each(:words, :csv)) == "0/1/0"
+  expect numbered("rgb(1,2,3)\t\trgb(3,2,1)", :words) == "01"
+}
+
+test "any text is read or refused, without a panic" (text: Text, format: Format?) {
+  _ = read(text, format) catch _ { return }
+}
+
+// Generated text seldom has the characters that matter to a reader.
+const tricky = ["a", "b", " ", "\t", ",", ";", "\"", "\n", "\r", "\u{feff}", "\u{301}", "\u{a0}"]
+
+test "so is any mix of separators, quotes and invisible marks" (picks: List<u8>, format: Format?) {
+  text = picks.map(pick => tricky[Int(pick) % tricky.size]).join("")
+  _ = read(text, format) catch _ { return }
 }

@@ -7,13 +7,14 @@ import ./plan { Measurements }
 import ./report { Unit }
 
 // Lists a tapestry design's long slits, and compares weaving it upright with weaving it sideways.
-// The design has a line for each row and a letter for each cell, as in RRBB.
+// The design has a line for each row and a color for each cell: RRB, red red blue or red,red,blue.
 data Options {
   design: cli.FileOrDash?,  // the design's file, or else standard input is read
   cell_width: CellSize,     // the width of a cell, as the design is drawn
   cell_height: CellSize,    // the height of a cell, as the design is drawn
   max_slit: Limit,          // the longest slit that you'll leave open
   unit: Unit = :mm,         // the unit of all three lengths
+  format: grid.Format?,     // how a row is divided into cells, which is otherwise guessed
 }
 
 Options is cli.Cli {
@@ -21,7 +22,8 @@ Options is cli.Cli {
   cell_width as "--cell-width LENGTH",
   cell_height as "--cell-height LENGTH",
   max_slit as "--max-slit LENGTH",
-  unit as "--unit"
+  unit as "--unit",
+  format as "--format"
 }
 
 fn main() -> u8 {
@@ -30,7 +32,7 @@ fn main() -> u8 {
     return io.report(2, "slits: {e}")
   }
 
-  design = grid.read(bytes) catch problem {
+  design = grid.read(bytes, options.format) catch problem {
     return io.report(1, "slits: {system.unquoted_line(problem.message())}")
   }
 

@@ -39,6 +39,15 @@ test "the design comes from a file or from standard input" with scenarios {
   })
 }
 
+test "each format gives the same report" with scenarios {
+  with_tool(() => {
+    expect run_command(sizes, input: "red green green\nred white white\nred blue blue\n").stdout
+      == flag_report
+    expect run_command(sizes, input: "1,20,20\r\n1,3,3\r\n1,2,2\r\n").stdout == flag_report
+    expect run_command("{sizes} --format letters", input: ",..\n,;;\n,##\n").stdout == flag_report
+  })
+}
+
 test "the unit labels the lengths, and doesn't convert them" with scenarios {
   with_tool(() => {
     expect run_command("{sizes} --unit inch flag.txt").stdout == flag_report.replace(" mm", " in")
@@ -50,6 +59,7 @@ test "a bad design is refused, with no report" with scenarios {
     expect run_command(sizes, input: "") == refusal(1, "the design has no cells")
     expect run_command(sizes, input: "AB\nA\n")
       == refusal(1, "line 2 has 1 cell, but the first row has 2")
+    expect run_command(sizes, input: "a,b\n,b\n") == refusal(1, "line 2 has no color in column 1")
     expect run_command("{sizes} missing") == refusal(2, "\"missing\": no such file or folder")
   })
 }
