@@ -1,7 +1,7 @@
 // Works out which slits need closing in each direction, and which direction is less work.
 import ./design { Design }
 import ./lengths { CellSize, Limit, Millionths }
-import ./slits { Direction, Slit, in_order, is_open, is_slit }
+import ./slits { Direction, Slit, covers, in_order, is_open_along, is_slit }
 
 // A cell's width and height are as the design is drawn, whichever way it's woven.
 pub data Measurements { cell_width: CellSize, cell_height: CellSize, max_slit: Limit }
@@ -55,6 +55,23 @@ pub fn make(design: Design, sizes: Measurements) -> Plan {
   sideways = work_for(design, :sideways, sizes)
   advice = advise(upright.total, sideways.total)
   Plan { upright, sideways, advice }
+}
+
+// The harm to avoid: a weaver closes all that's listed, and still finds a gap that's too long.
+pub proof fn no_long_gap_is_left(
+  design: Design,
+  sizes: Measurements,
+  direction: Direction,
+  gap: Slit,
+) {
+  require is_open_along(design, direction, gap)
+  require true_length(gap, direction, sizes) > sizes.max_slit.units
+  claim match direction {
+    :upright => make(design, sizes).upright.slits.any(slit => covers(slit, gap))
+    :sideways => make(design, sizes).sideways.slits.any(slit => covers(slit, gap))
+  }
+
+  prove needs_closing(design, direction, sizes, slits.slit_around(design, direction, gap))
 }
 
 pub fn Measurements.length_of(self, slit: Slit, direction: Direction) -> Millionths {

@@ -24,9 +24,13 @@ pub spec fn is_open(design: Design, direction: Direction, boundary: Int, at: Int
   }
 }
 
+pub spec fn is_open_along(design: Design, direction: Direction, stretch: Slit) -> Bool {
+  every at in stretch.start..stretch.end { is_open(design, direction, stretch.boundary, at) }
+}
+
 // A slit is open all along its length, and closed just beyond both of its ends.
 pub spec fn is_slit(design: Design, direction: Direction, slit: Slit) -> Bool {
-  (every at in slit.start..slit.end { is_open(design, direction, slit.boundary, at) })
+  is_open_along(design, direction, slit)
     and not is_open(design, direction, slit.boundary, slit.start - 1)
     and not is_open(design, direction, slit.boundary, slit.end)
 }
@@ -38,6 +42,25 @@ pub spec fn in_order(slits: [Slit]) -> Bool {
       slits[i].boundary < slits[j].boundary
         or (slits[i].boundary == slits[j].boundary and slits[i].end < slits[j].start)
     }
+  }
+}
+
+pub spec fn covers(slit: Slit, stretch: Slit) -> Bool {
+  slit.boundary == stretch.boundary and slit.start <= stretch.start and stretch.end <= slit.end
+}
+
+// Grows an open stretch at both ends, which shows that each one is part of a slit.
+pub spec fn slit_around(design: Design, direction: Direction, stretch: Slit) -> Slit {
+  claim covers(result, stretch)
+  claim if is_open_along(design, direction, stretch) { is_slit(design, direction, result) }
+  decreases stretch.start + max(cells_along_warp(design, direction) - stretch.end, 0)
+
+  if is_open(design, direction, stretch.boundary, stretch.start - 1) {
+    slit_around(design, direction, Slit { ..stretch, start: stretch.start - 1 })
+  } else if is_open(design, direction, stretch.boundary, stretch.end) {
+    slit_around(design, direction, Slit { ..stretch, end: stretch.end + 1 })
+  } else {
+    stretch
   }
 }
 
