@@ -42,7 +42,7 @@ fn main() -> u8 {
     max_slit: options.max_slit,
   }
 
-  io.write_stdout(report.text(design, sizes, options.unit)) catch e {
+  io.with_stdout(add => add(report.text(design, sizes, options.unit))) catch e {
     return io.report(3, "slits: the report is incomplete: {e}")
   }
 

@@ -1,5 +1,5 @@
 // These tests run the real main on a simulated machine.
-import server/scenarios { CommandResult, run_command }
+import server/scenarios { CommandResult, run_command, start_command }
 
 const sizes = "--cell-width 3 --cell-height 2 --max-slit 4"
 
@@ -78,6 +78,15 @@ test "a bad measurement is refused, with no report" with scenarios {
       expect run_command("--cell-width {length} --cell-height 1 --max-slit 1 flag.txt")
         == refusal(2, "--cell-width has to be a number with at most 6 decimal places (see --help)")
     }
+  })
+}
+
+test "a reader that stops early, as head does, ends the command as it would any other"
+    with scenarios {
+  with_tool(() => {
+    process = start_command("{sizes} flag.txt")
+    process.close_output()
+    expect process.wait_for_exit(1m) == 141
   })
 }
 
