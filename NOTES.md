@@ -5,6 +5,8 @@
   from end to end. Counting only the part above the limit could change the recommendation.
 - **Is a slit of exactly the limit too long?** We say no: the limit is "the longest slit they'll
   leave open".
+- **Do diagonals matter?** We treat each step as a slit of its own, and never join slits that are on
+  different boundaries.
 
 ## Rules that must always hold
 1. Every slit that's longer than my limit is listed, once, so no long opening surprises me.
@@ -15,3 +17,16 @@
 4. I'm told to weave in the direction with less slit length to close, and that it's a tie only when
    the totals are equal.
 5. A design or a measurement that makes no sense is refused, and I get no report from it.
+
+## Other rules
+- Colors match only if they're spelled the same, so `R` and `r` differ. Two Unicode encodings of the
+  same accented letter match.
+- In `letters`, a cell is what a person sees as one character, such as an emoji, and spaces are
+  ignored. So a background needs a symbol of its own, such as `.`.
+- In `csv`, the separator is a comma if the design has one, or else a semicolon, or else a tab.
+  Cells may be quoted, spaces around a name are dropped, and an empty cell is refused.
+- A design has no header or comments, so `#` can be a color. Blank lines are skipped, and lines may
+  end with LF, CR LF or CR.
+- A cell's width and height have to be more than 0. The limit may be 0, which lists every slit.
+- A length with more than six decimal places is refused, and never rounded.
+- If neither direction has anything to close, that's a tie.

@@ -1,0 +1,7 @@
+...GG...
+..GGGG..
+.GGGGGG.
+...BB...
+...BB...
+...BB...
+EEEEEEEE
