@@ -6,6 +6,9 @@ import ./design { Color, Design }
 // How a line is divided into cells: `RRB`, `red red blue` or `dark red,dark red,blue`.
 pub type Format = letters | words | csv
 
+// A format, with all that's needed to divide a line by it.
+type Layout = letters | words | csv(csv.Separator)
+
 pub type Problem =
   | not_text
   | no_cells
@@ -31,17 +34,16 @@ pub fn read(bytes: [u8], format: Format? = none) -> Design {
   // An accented letter is one color however it's encoded, and some programs end lines with just CR.
   text = unicode.nfc(raw).replace("\r\n", "\n").replace("\r", "\n")
   lines = text.lines()
-  separator = find_separator(lines)
-  chosen = format else guess_format(lines, separator)
+  layout = choose_layout(lines, format)
 
   var palette = Map<Text, Color>(), rows = List<List<Color>>()
   for index, line in lines {
     line_number = index + 1
-    if unicode.trim(line).is_empty() { continue }
-    names = match chosen {
+    if not is_row(line, layout) { continue }
+    names = match layout {
       :letters => letters(line)
       :words => unicode.words(line).map(word => Text(word))
-      :csv => csv_cells(line, separator else ',', line_number)
+      :csv(separator) => csv_cells(line, separator, line_number)
     }
 
     if rows.first() is some(first) and names.size != first.size {
@@ -58,13 +60,23 @@ pub fn read(bytes: [u8], format: Format? = none) -> Design {
 // A tab comes last, since it may only be padding around one of the others.
 const separators: List<csv.Separator> = [',', ';', '\t']
 
-fn find_separator(lines: [Str]) -> csv.Separator? {
-  separators.first_where(separator => lines.any(line => unicode.trim(line).has(separator)))
+fn choose_layout(lines: [Str], format: Format?) -> Layout {
+  match format else guess_format(lines) {
+    :letters => :letters
+    :words => :words
+    :csv => :csv(separators.first_where(mark => lines.any(line => line.has(mark))) else ',')
+  }
 }
 
-fn guess_format(lines: [Str], separator: csv.Separator?) -> Format {
-  if separator is not none { return :csv }
+// Tabs at the ends of a line may be just a margin, so they don't suggest a spreadsheet.
+fn guess_format(lines: [Str]) -> Format {
+  if separators.any(mark => lines.any(line => unicode.trim(line).has(mark))) { return :csv }
   if lines.any(line => unicode.words(line).size > 1) { :words } else { :letters }
+}
+
+// Where tabs divide the cells, a line of tabs isn't blank: it's a row of empty cells.
+fn is_row(line: Str, layout: Layout) -> Bool {
+  not unicode.trim(line).is_empty() or (layout is :csv(separator) and line.has(separator))
 }
 
 // A letter is whatever a person sees as one character, such as an emoji. A space is never a color.

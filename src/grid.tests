@@ -45,6 +45,26 @@ test "a spreadsheet's cells all need a color" {
   expect read("a,b\n\"a,b") fails :bad_csv(2, :unclosed_quote)
 }
 
+test "a row of empty cells is refused, whatever divides them" {
+  mark = each(",", ";", "\t")
+  format = each(none, some(Format.csv))
+  expect read("a{mark}b\n{mark}\na{mark}b", format) fails :empty_cell(2, 1)
+  expect read("{mark}\na{mark}b", format) fails :empty_cell(1, 1)
+  expect read("a{mark}b\n {mark} \n", format) fails :empty_cell(2, 1)
+}
+
+test "a spreadsheet's empty cells are refused even if no row has two names" {
+  mark = each(",", ";", "\t")
+  expect read("a{mark}\n{mark}b", :csv) fails :empty_cell(1, 2)
+  expect read("a\n{mark}\na", :csv) fails :empty_cell(2, 1)
+}
+
+test "a line of tabs is blank where tabs don't divide the cells" {
+  expect numbered(each("a,b\n\t\nb,a", "a;b\n\t\nb;a", "a b\n\t\nb a", "ab\n\t\nba")) == "01/10"
+  expect numbered("a\tb\n\t\nb\ta", each(:words, :letters)) == "01/10"
+  expect numbered("a\tb\n\n \nb\ta") == "01/10"
+}
+
 test "a format that's given overrides the guess" {
   expect numbered(".,.\n,.;", :letters) == "010/102"
   expect numbered("AAB BAA", :letters) == "001100"

@@ -60,6 +60,8 @@ test "a bad design is refused, with no report" with scenarios {
     expect run_command(sizes, input: "AB\nA\n")
       == refusal(1, "line 2 has 1 cell, but the first row has 2")
     expect run_command(sizes, input: "a,b\n,b\n") == refusal(1, "line 2 has no color in column 1")
+    expect run_command(sizes, input: "a\tb\n\t\na\tb\n")
+      == refusal(1, "line 2 has no color in column 1")
     expect run_command("{sizes} missing") == refusal(2, "\"missing\": no such file or folder")
   })
 }
