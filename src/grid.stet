@@ -30,9 +30,7 @@ pub fn Problem.message(self) -> Text {
 // Guesses the format if none is given.
 pub fn read(bytes: [u8], format: Format? = none) -> Design {
   raw = bytes.utf8() else fail Problem.not_text
-
-  // An accented letter is one color however it's encoded, and some programs end lines with just CR.
-  text = unicode.nfc(raw).replace("\r\n", "\n").replace("\r", "\n")
+  text = normalized(raw)
   lines = text.lines()
   layout = choose_layout(lines, format)
 
@@ -55,6 +53,12 @@ pub fn read(bytes: [u8], format: Format? = none) -> Design {
 
   if rows.is_empty() { fail Problem.no_cells }
   Design { rows }
+}
+
+// An accented letter is one color however it's encoded, and some programs end lines with just CR.
+// A byte-order mark can't be seen, and joining two files leaves one in the middle.
+fn normalized(raw: Str) -> Text {
+  unicode.nfc(raw.replace("\u{feff}", "")).replace("\r\n", "\n").replace("\r", "\n")
 }
 
 // A tab comes last, since it may only be padding around one of the others.

@@ -18,6 +18,12 @@ test "line endings, blank lines and margins aren't cells" {
   expect numbered(each("AB\r\nBA\r\n", "AB\rBA", "\u{feff}AB\nBA", "\n AB\t\n \nBA\n\n")) == "01/10"
 }
 
+test "a byte-order mark is ignored on any line, as when two files are joined" {
+  expect numbered(each("ab\n\u{feff}ab", "a b\n\u{feff}a b", "a,b\n\u{feff}a,b")) == "01/01"
+  expect numbered(each("ab\n\u{feff}\nab", "a,b\n\u{feff}\na,b")) == "01/01"
+  expect read(each("\n\u{feff}", "\u{feff}\u{feff}"), each(Format.all)) fails :no_cells
+}
+
 test "a design has to be a rectangle of cells" {
   expect read(each("", "\n \n", "\u{feff}", "\u{a0}")) fails :no_cells
   expect read("AB\n\nABA") fails :uneven_row(3, 3, 2)
@@ -82,4 +88,16 @@ const tricky = ["a", "b", " ", "\t", ",", ";", "\"", "\n", "\r", "\u{feff}", "\u
 test "so is any mix of separators, quotes and invisible marks" (picks: List<u8>, format: Format?) {
   text = picks.map(pick => tricky[Int(pick) % tricky.size]).join("")
   _ = read(text, format) catch _ { return }
+}
+
+test "so is every text of three such characters" {
+  format = each(none, some(Format.letters), some(Format.words), some(Format.csv))
+  for first in tricky {
+    for second in tricky {
+      for third in tricky {
+        design = read("{first}{second}{third}", format) catch _ { continue }
+        expect design.row_count() * design.column_count() <= 3
+      }
+    }
+  }
 }
