@@ -2,6 +2,7 @@
 import csv
 import unicode
 import ./design { Color, Design }
+import ./palette { Palette }
 
 // How a line is divided into cells: `RRB`, `red red blue` or `dark red,dark red,blue`.
 pub type Format = letters | words | csv
@@ -27,28 +28,79 @@ pub fn Problem.message(self) -> Text {
   }
 }
 
+// The positions of the lines that are rows. Here and below, the test of a line's size is a
+// formality, since a proof's strings have no limit.
+spec fn row_lines(lines: [Str], layout: Layout) -> [Int] {
+  claim every at in result { 0 <= at < lines.size }
+
+  line = lines.last() else return []
+  above = row_lines(lines[..lines.size - 1], layout)
+  if line.size <= Size.max_items() and is_row(line, layout) {
+    above + [lines.size - 1]
+  } else {
+    above
+  }
+}
+
+// A line that can't be divided has no names.
+spec fn written_names(line: Str, layout: Layout) -> [Text] {
+  if line.size <= Size.max_items() and names_in(line, layout) returns names { names } else { [] }
+}
+
+// The design has the rows that were written, in order, and a cell for each of their names. Any two
+// cells have the same color just when their names are the same.
+spec fn is_as_written(design: Design, lines: [Str], layout: Layout) -> Bool {
+  written = row_lines(lines, layout)
+  design.rows.size == written.size
+    and (every row, at in written {
+      design.rows[row].size == written_names(lines[at], layout).size
+    })
+    and every row, at in written {
+      every other_row, other_at in written {
+        every column, name in written_names(lines[at], layout) {
+          every other_column, other_name in written_names(lines[other_at], layout) {
+            (design.rows[row][column] == design.rows[other_row][other_column])
+              == (name == other_name)
+          }
+        }
+      }
+    }
+}
+
 // Guesses the format if none is given.
 pub fn read(bytes: [u8], format: Format? = none) -> Design {
+  claim if bytes.utf8() is some(input) {
+    written = normalized(input).lines()
+    if succeeds {
+      is_as_written(result, written, choose_layout(written, format))
+    }
+  }
+
   raw = bytes.utf8() else fail Problem.not_text
   text = normalized(raw)
   lines = text.lines()
-  layout = choose_layout(lines, format)
+  read_lines(lines, choose_layout(lines, format))
+}
 
-  var palette = Map<Text, Color>(), rows = List<List<Color>>()
+fn read_lines(lines: [Str], layout: Layout) -> Design {
+  claim if succeeds { is_as_written(result, lines, layout) }
+
+  var palette = Palette(), rows = List<List<Color>>()
   for index, line in lines {
-    line_number = index + 1
-    if not is_row(line, layout) { continue }
-    names = match layout {
-      :letters => letters(line)
-      :words => unicode.words(line).map(word => Text(word))
-      :csv(separator) => csv_cells(line, separator, line_number)
+    invariant rows.size == row_lines(lines[..index], layout).size
+    invariant every row, at in row_lines(lines[..index], layout) {
+      palette.gives(written_names(lines[at], layout), rows[row])
     }
 
+    line_number = index + 1
+    if not is_row(line, layout) { continue }
+    names = names_in(line, layout) catch e { fail Problem.bad_csv(line_number, e.kind) }
+    if names.find("") is some(column) { fail Problem.empty_cell(line_number, column + 1) }
     if rows.first() is some(first) and names.size != first.size {
       fail Problem.uneven_row(line_number, names.size, first.size)
     }
 
-    rows.push(names.map(name => color_named(edit palette, name)))
+    rows.push(palette.colors_named(names))
   }
 
   if rows.is_empty() { fail Problem.no_cells }
@@ -83,19 +135,16 @@ fn is_row(line: Str, layout: Layout) -> Bool {
   not unicode.trim(line).is_empty() or (layout is :csv(separator) and line.has(separator))
 }
 
+fn names_in(line: Str, layout: Layout) -> List<Text> {
+  match layout {
+    :letters => letters(line)
+    :words => unicode.words(line).map(word => Text(word))
+    :csv(separator) =>
+      csv.rows(line, separator).flat_map(row => row.map(cell => Text(unicode.trim(cell))))
+  }
+}
+
 // A letter is whatever a person sees as one character, such as an emoji. A space is never a color.
 fn letters(line: Str) -> List<Text> {
   unicode.words(line).flat_map(word => unicode.graphemes(word).map(letter => Text(letter)))
-}
-
-fn csv_cells(line: Str, separator: csv.Separator, line_number: Int) -> List<Text> {
-  rows = csv.rows(line, separator) catch e { fail Problem.bad_csv(line_number, e.kind) }
-  names = rows.flat_map(row => row.map(cell => Text(unicode.trim(cell))))
-  if names.find("") is some(index) { fail Problem.empty_cell(line_number, index + 1) }
-  names
-}
-
-fn color_named(edit palette: Map<Text, Color>, name: Str) -> Color {
-  unused = Color(palette.size)
-  palette.get_or_insert(name, unused)
 }
