@@ -28,18 +28,19 @@ pub fn Problem.message(self) -> Text {
   }
 }
 
-// The positions of the lines that are rows. Here and below, the test of a line's size is a
-// formality, since a proof's strings have no limit.
+// Here and below, the test of a line's size is a formality, since a proof's strings have no limit.
+spec fn is_written_row(line: Str, layout: Layout) -> Bool {
+  line.size <= Size.max_items() and is_row(line, layout)
+}
+
+// The positions of the lines that are rows.
 spec fn row_lines(lines: [Str], layout: Layout) -> [Int] {
   claim every at in result { 0 <= at < lines.size }
+  claim every at, line in lines { result.has(at) == is_written_row(line, layout) }
 
   line = lines.last() else return []
   above = row_lines(lines[..lines.size - 1], layout)
-  if line.size <= Size.max_items() and is_row(line, layout) {
-    above + [lines.size - 1]
-  } else {
-    above
-  }
+  if is_written_row(line, layout) { above + [lines.size - 1] } else { above }
 }
 
 // A line that can't be divided has no names.
@@ -67,13 +68,26 @@ spec fn is_as_written(design: Design, lines: [Str], layout: Layout) -> Bool {
     }
 }
 
+// There's at least one row, all have the same number of cells, and every cell has a name.
+spec fn makes_sense(lines: [Str], layout: Layout) -> Bool {
+  written = row_lines(lines, layout)
+  written.size > 0 and every at in written {
+    names = written_names(lines[at], layout)
+    names.size > 0
+      and not names.has("")
+      and every other_at in written { names.size == written_names(lines[other_at], layout).size }
+  }
+}
+
 // Guesses the format if none is given.
 pub fn read(bytes: [u8], format: Format? = none) -> Design {
   claim if bytes.utf8() is some(input) {
     written = normalized(input).lines()
-    if succeeds {
-      is_as_written(result, written, choose_layout(written, format))
-    }
+    divided_by = choose_layout(written, format)
+    succeeds == makes_sense(written, divided_by)
+      and if succeeds { is_as_written(result, written, divided_by) }
+  } else {
+    fails :not_text
   }
 
   raw = bytes.utf8() else fail Problem.not_text
@@ -83,6 +97,7 @@ pub fn read(bytes: [u8], format: Format? = none) -> Design {
 }
 
 fn read_lines(lines: [Str], layout: Layout) -> Design {
+  claim succeeds == makes_sense(lines, layout)
   claim if succeeds { is_as_written(result, lines, layout) }
 
   var palette = Palette(), rows = List<List<Color>>()
@@ -90,13 +105,17 @@ fn read_lines(lines: [Str], layout: Layout) -> Design {
     invariant rows.size == row_lines(lines[..index], layout).size
     invariant every row, at in row_lines(lines[..index], layout) {
       palette.gives(written_names(lines[at], layout), rows[row])
+        and not written_names(lines[at], layout).has("")
     }
 
     line_number = index + 1
     if not is_row(line, layout) { continue }
+    prove row_lines(lines, layout).has(index)
+    prove every at in row_lines(lines[..index], layout) { row_lines(lines, layout).has(at) }
     names = names_in(line, layout) catch e { fail Problem.bad_csv(line_number, e.kind) }
     if names.find("") is some(column) { fail Problem.empty_cell(line_number, column + 1) }
     if rows.first() is some(first) and names.size != first.size {
+      prove first.size == written_names(lines[row_lines(lines[..index], layout)[0]], layout).size
       fail Problem.uneven_row(line_number, names.size, first.size)
     }
 

@@ -1,5 +1,5 @@
 // These tests run the real main on a simulated machine.
-import server/scenarios { CommandResult, run_command, start_command }
+import server/scenarios { CommandResult, run_command, start_command, write_file }
 
 const sizes = "--cell-width 3 --cell-height 2 --max-slit 4"
 
@@ -62,6 +62,10 @@ test "a bad design is refused, with no report" with scenarios {
     expect run_command(sizes, input: "a,b\n,b\n") == refusal(1, "line 2 has no color in column 1")
     expect run_command(sizes, input: "a\tb\n\t\na\tb\n")
       == refusal(1, "line 2 has no color in column 1")
+    expect run_command(sizes, input: "a,b\n\n\"a,b\n")
+      == refusal(1, "line 3 isn't valid CSV: a quote isn't closed")
+    write_file("latin1.txt", [0xe9, 0x0a])
+    expect run_command("{sizes} latin1.txt") == refusal(1, "the design isn't UTF-8 text")
     expect run_command("{sizes} missing") == refusal(2, "\"missing\": no such file or folder")
   })
 }
