@@ -28,6 +28,34 @@ Options is cli.Cli {
 
 fn main() -> u8 {
   options = cli.read<Options>("slits") catch e { return cli.report(e) }
+  run(options)
+}
+
+fn run(options: Options) -> u8 {
+  // Success means that it printed the report for this input and these options, and nothing else.
+  claim if result == 0 {
+    any io.Reader.read_all(_, _) returned input {
+      grid.read(input, options.format) returns written
+        and io.printed()
+          == report.text(
+            written,
+            Measurements {
+              cell_width: options.cell_width,
+              cell_height: options.cell_height,
+              max_slit: options.max_slit,
+            },
+            options.unit,
+          ).bytes
+    }
+  }
+
+  // A design that's read gets its report, unless that can't be written. Any other gets none.
+  claim every io.Reader.read_all(_, _) returned input {
+    if grid.read(input, options.format) succeeds { result is 0 | 3 } else { result == 1 }
+  }
+
+  claim if result is not 0 | 3 { io.printed() == [] }
+
   bytes = io.reader_or_stdin(options.design?.path()).read_all() catch e {
     return io.report(2, "slits: {e}")
   }
