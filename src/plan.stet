@@ -9,6 +9,9 @@ pub data Measurements { cell_width: CellSize, cell_height: CellSize, max_slit: L
 // The slits that need closing in one direction, and their total length.
 pub data Work { slits: List<Slit>, total: Millionths }
 
+// A point, measured from the top left of the design as it's drawn.
+pub data Position { from_left: Millionths, from_top: Millionths }
+
 pub type Advice = weave(Direction) | tie
 
 pub data Plan { upright: Work, sideways: Work, advice: Advice }
@@ -78,6 +81,45 @@ pub fn Measurements.length_of(self, slit: Slit, direction: Direction) -> Million
   claim result == true_length(slit, direction, self)
 
   lengths.of_cells(slit.cell_count(), @along_warp(direction))
+}
+
+// Returns where the slit's top end is, or its left end.
+pub fn Measurements.start_of(self, slit: Slit, direction: Direction) -> Position {
+  claim match direction {
+    :upright => result.from_left == slit.boundary * @cell_width.units
+      and result.from_top == slit.start * @cell_height.units
+    :sideways => result.from_left == slit.start * @cell_width.units
+      and result.from_top == slit.boundary * @cell_height.units
+  }
+
+  (columns_before, rows_before) = match direction {
+    :upright => (slit.boundary, slit.start)
+    :sideways => (slit.start, slit.boundary)
+  }
+
+  Position {
+    from_left: lengths.of_cells(columns_before, @cell_width),
+    from_top: lengths.of_cells(rows_before, @cell_height),
+  }
+}
+
+// Another harm: a weaver measures out a slit, and is led along an outer edge or off the tapestry.
+pub proof fn slit_is_on_the_tapestry(
+  design: Design,
+  sizes: Measurements,
+  direction: Direction,
+  slit: Slit,
+) {
+  require is_slit(design, direction, slit)
+
+  spec start = sizes.start_of(slit, direction)
+  spec length = sizes.length_of(slit, direction)
+  spec width = design.column_count() * sizes.cell_width.units
+  spec height = design.row_count() * sizes.cell_height.units
+  claim match direction {
+    :upright => 0 < start.from_left < width and start.from_top + length <= height
+    :sideways => 0 < start.from_top < height and start.from_left + length <= width
+  }
 }
 
 pub fn Measurements.along_warp(self, direction: Direction) -> CellSize {

@@ -53,16 +53,12 @@ fn section(work: Work, direction: Direction, sizes: Measurements, unit: Unit) ->
 
 // The distances lead to the slit's top end, or to its left end.
 fn slit_row(slit: Slit, direction: Direction, sizes: Measurements, unit: Unit) -> List<Text> {
-  (columns_before, rows_before) = match direction {
-    :upright => (slit.boundary, slit.start)
-    :sideways => (slit.start, slit.boundary)
-  }
-
+  start = sizes.start_of(slit, direction)
   [
     "{slit.boundary} and {slit.boundary + 1}",
     if slit.cell_count() == 1 { "{slit.end}" } else { "{slit.start + 1} to {slit.end}" },
-    unit.show(lengths.of_cells(columns_before, sizes.cell_width)),
-    unit.show(lengths.of_cells(rows_before, sizes.cell_height)),
+    unit.show(start.from_left),
+    unit.show(start.from_top),
     unit.show(sizes.length_of(slit, direction)),
   ]
 }
