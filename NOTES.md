@@ -24,8 +24,9 @@
 - In `letters`, a cell is what a person sees as one character, such as an emoji, and spaces are
   ignored. So a background needs a symbol of its own, such as `.`.
 - In `csv`, the separator is a comma if the design has one, or else a semicolon, or else a tab.
-  Cells may be quoted, spaces around a name are dropped, and an empty cell is refused. So is a whole
-  row of them: where tabs divide the cells, a line with a tab in it is never blank.
+  Cells may be quoted, with no spaces outside the quotes. Spaces around a name are dropped, and an
+  empty cell is refused. So is a whole row of them: where tabs divide the cells, a line with a tab
+  in it is never blank.
 - A design has no header or comments, so `#` can be a color. Blank lines are skipped, and lines may
   end with LF, CR LF or CR. A byte-order mark is ignored wherever it is.
 - A cell's width and height have to be more than 0. The limit may be 0, which lists every slit.

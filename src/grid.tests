@@ -1,3 +1,5 @@
+import ./sketches { Sketch }
+
 // Writes a design back as color numbers, with a slash between rows.
 fn numbered(text: Str, format: Format? = none) -> Text {
   read(text, format).rows.map(row => row.map(color => "{Int(color)}").join("")).join("/")
@@ -51,6 +53,16 @@ test "a spreadsheet's cells all need a color" {
   expect read("a,b\n\"a,b") fails :bad_csv(2, :unclosed_quote)
 }
 
+test "a quoted cell has no spaces outside its quotes" {
+  expect read("a, \"b\"") fails :bad_csv(1, :bare_quote)
+  expect read("\"a\" ,b") fails :bad_csv(1, :text_after_quote)
+}
+
+test "a comma divides the cells before a semicolon does, and that before a tab" {
+  expect numbered("a;b,c\nc,a;b") == "01/10"
+  expect numbered("a\tb;c\nc;a\tb") == "01/10"
+}
+
 test "a row of empty cells is refused, whatever divides them" {
   mark = each(",", ";", "\t")
   format = each(none, some(Format.csv))
@@ -76,6 +88,55 @@ test "a format that's given overrides the guess" {
   expect numbered("AAB BAA", :letters) == "001100"
   expect numbered("red\ntan\nred", each(:words, :csv)) == "0/1/0"
   expect numbered("rgb(1,2,3)\t\trgb(3,2,1)", :words) == "01"
+}
+
+fn format_of(sketch: Sketch) -> Format? { Format.from_name(try sketch.format_name()) }
+
+test "a design reads back as it was drawn, however it's written" (sketch: Sketch) {
+  rows = read(sketch.text(), format_of(sketch)).rows
+  expect rows.map(row => row.size) == sketch.yarns().map(row => row.size)
+
+  // Two cells match just when their yarns do, if each cell's first match is the same in both.
+  colors = rows.flat_map(row => copy row)
+  yarns = sketch.yarns().flat_map(row => copy row)
+  expect colors.map(color => colors.find(color)) == yarns.map(yarn => yarns.find(yarn))
+}
+
+test "a row with a cell too many or too few is refused, by its line" (
+  sketch: Sketch,
+  pick: u8,
+  is_longer: Bool,
+) {
+  if sketch.row_count == 1 or sketch.column_count == 1 { return }
+  row = 1 + Int(pick) % (sketch.row_count - 1)
+  var cells = sketch.written_cells()
+  if is_longer { cells[row].push("x") } else { cells[row].remove(0) }
+
+  expect read(sketch.text_of(cells), format_of(sketch)) fails :uneven_row(
+    line_number, found, expected,
+  )
+    and (line_number, found, expected)
+      == (sketch.line_number_of(row), cells[row].size, sketch.column_count)
+}
+
+test "empty cells are refused, by the first one's line and column" (
+  drawn: Sketch,
+  row_pick: u8,
+  column_pick: u8,
+  is_whole_row: Bool,
+) {
+  sketch = Sketch { ..drawn, notation: each(:commas, :semicolons, :tabs), prefers_guess: false }
+  if sketch.column_count == 1 { return }
+  row = Int(row_pick) % sketch.row_count
+  first = if is_whole_row { 0 } else { Int(column_pick) % sketch.column_count }
+  last = if is_whole_row { sketch.column_count - 1 } else { first }
+  var cells = sketch.written_cells()
+  for at in first..=last {
+    cells[row][at] = if sketch.cells[row][at].is_padded { " " } else { "" }
+  }
+
+  expect read(sketch.text_of(cells), :csv) fails :empty_cell(line_number, column)
+    and (line_number, column) == (sketch.line_number_of(row), first + 1)
 }
 
 test "any text is read or refused, without a panic" (text: Text, format: Format?) {

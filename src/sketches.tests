@@ -1,0 +1,123 @@
+// Generates designs, and writes them out in each of the ways that a weaver might. This calls none
+// of the program's code.
+
+// Many of these names are easy to mistake for each other.
+pub table Yarn | letter: Str | word: Str   | phrase: Str {
+  red          | "R"         | "red"       | "dark red"
+  other_case   | "r"         | "Red"       | "Dark red"
+  longer       | "🇳🇴"        | "reddish"   | "dark reddish"
+  accented     | "\u{e9}"    | "caf\u{e9}" | "caf\u{e9} au lait"
+  unaccented   | "e"         | "cafe"      | "cafe au lait"
+  one          | "1"         | "1"         | "1"
+  padded_one   | "0"         | "01"        | "01"
+  hash         | "#"         | "#fff"      | "#fff"
+  joined       | "👩‍🌾"        | "darkred"   | "darkred"
+  spaced       | "👩"        | "dark_red"  | "dark  red"
+  quoted       | "\""        | "\"red\""   | "\"dark\" red"
+  divided      | "🇸🇪"        | "red/tan"   | "red/tan"
+}
+
+pub type Notation = letters | words | commas | semicolons | tabs
+
+pub table LineEnd | text: Str {
+  lf              | "\n"
+  cr_lf           | "\r\n"
+  cr              | "\r"
+}
+
+// All but the pick are ways to write a cell that mustn't change its color.
+pub data Cell { pick: u8, is_padded: Bool, is_quoted: Bool, is_decomposed: Bool }
+
+pub type Side = Int where 1 <= it <= 12
+
+// Few colors make short slits, and many make long ones.
+pub type ColorCount = Int where 2 <= it <= 12
+
+pub data Sketch {
+  cells: [[Cell; 12]; 12],
+  row_count: Side,
+  column_count: Side,
+  color_count: ColorCount,
+  first_color: u8,
+  notation: Notation,
+  prefers_guess: Bool,
+  line_end: LineEnd,
+  has_blank_line_before: [Bool; 12],
+  has_last_line_end: Bool,
+  has_byte_order_mark: Bool,
+}
+
+pub fn Sketch.yarns(self) -> List<List<Yarn>> {
+  List.filled_by(@row_count, row => List.filled_by(@column_count, column => @yarn_at(row, column)))
+}
+
+fn Sketch.yarn_at(self, row: Int, column: Int) -> Yarn {
+  Yarn.all[(Int(@first_color) + Int(@cells[row][column].pick) % @color_count) % Yarn.all.size]
+}
+
+// Returns the value for --format, or none if it's left to be guessed. One column of names can't be.
+pub fn Sketch.format_name(self) -> Str? {
+  if @prefers_guess and (@notation == :letters or @column_count > 1) { return none }
+  match @notation {
+    :letters => "letters"
+    :words => "words"
+    :commas | :semicolons | :tabs => "csv"
+  }
+}
+
+pub fn Sketch.written_cells(self) -> List<List<Text>> {
+  List.filled_by(
+    @row_count,
+    row => List.filled_by(@column_count, column => @written_cell(row, column)),
+  )
+}
+
+fn Sketch.written_cell(self, row: Int, column: Int) -> Text {
+  cell = @cells[row][column]
+  yarn = @yarn_at(row, column)
+  var name = match @notation {
+    :letters => Text(yarn.letter)
+    :words => Text(yarn.word)
+    :commas | :semicolons | :tabs => yarn.phrase.replace("/", @divider())
+  }
+
+  if cell.is_decomposed { name = name.replace("\u{e9}", "e\u{301}") }
+
+  // Spaces between letters would make them words, unless the format is given.
+  if cell.is_padded and not (@notation == :letters and @prefers_guess) { name = " {name}\u{a0}" }
+  if @notation is :letters | :words { return name }
+  if cell.is_quoted or name.has('"') or name.contains(@divider()) {
+    return "\"{name.replace("\"", "\"\"")}\""
+  }
+
+  name
+}
+
+fn Sketch.divider(self) -> Str {
+  match @notation {
+    :letters => ""
+    :words => " "
+    :commas => ","
+    :semicolons => ";"
+    :tabs => "\t"
+  }
+}
+
+pub fn Sketch.text(self) -> Text { @text_of(@written_cells()) }
+
+// Lays out cells that a test may have spoiled.
+pub fn Sketch.text_of(self, rows: [List<Text>]) -> Text {
+  var lines = List<Text>()
+  for index, row in rows {
+    if @has_blank_line_before[index] { lines.push(" ".repeat(index % 2)) }
+    lines.push(row.join(@divider()))
+  }
+
+  if @has_last_line_end { lines.push("") }
+  mark = if @has_byte_order_mark { "\u{feff}" } else { "" }
+  "{mark}{lines.join(@line_end.text)}"
+}
+
+pub fn Sketch.line_number_of(self, row: Size) -> Int {
+  row + 1 + @has_blank_line_before[..row + 1].count(has_one => has_one)
+}
