@@ -1,5 +1,7 @@
 // These tests run the real main on a simulated machine.
 import server/scenarios { CommandResult, run_command, start_command, write_file }
+import ./model { Loom, decimal_text }
+import ./sketches { Sketch }
 
 const sizes = "--cell-width 3 --cell-height 2 --max-slit 4"
 
@@ -96,105 +98,64 @@ test "a reader that stops early, as head does, ends the command as it would any 
   })
 }
 
-// The model is written from the spec's words, and calls none of the program's code. It tries every
-// stretch of every boundary, and its lengths are whole numbers.
-type Yarn = r | g | b
-type Side = Int where 1 <= it <= 5
-type SmallLimit = Int where 0 <= it <= 10
+type Few = Int where 1 <= it <= 5
+type Fine = Int where 1 <= it <= 20_000_000
 
-// Returns each long slit between neighboring strips as (strip before it, first cell, last cell),
-// counting from 1.
-fn model_slits(strips: [List<Yarn>], cell: Int, limit: Int) -> List<(Int, Int, Int)> {
-  var found = List<(Int, Int, Int)>()
-  for strip in 1..strips.size {
-    // There's an extra place at each end, beyond the design.
-    var differs: List<Bool> = [false]
-    for at, yarn in strips[strip] { differs.push(yarn != strips[strip - 1][at]) }
-    differs.push(false)
-    for first in 1..differs.size - 1 {
-      for last in first..differs.size - 1 {
-        is_whole = not differs[first - 1] and not differs[last + 1]
-        if is_whole
-            and not differs[first..last + 1].has(false)
-            and (last - first + 1) * cell > limit {
-          found.push((strip, first, last))
-        }
-      }
-    }
+// Small whole numbers and tenths often tie. A dozen vast cells overflow 64 bits.
+type Length = whole(Few) | tenths(Few) | fine(Fine) | vast(Fine)
+
+fn Length.millionths(self) -> i128 {
+  match self {
+    :whole(count) => i128(count) * 1_000_000
+    :tenths(count) => i128(count) * 100_000
+    :fine(count) => count
+    :vast(short_by) => i128(Int.max_value()) + 1 - short_by
   }
-
-  found
 }
 
-// Returns the report's lines for one direction, with single spaces, and the total to close.
-fn model_section(
-  strips: [List<Yarn>],
-  is_upright: Bool,
-  width: Int,
-  height: Int,
-  limit: Int,
-) -> (List<Text>, Int) {
-  title = if is_upright { "Upright (vertical slits)" } else { "Sideways (horizontal slits)" }
-  cell = if is_upright { height } else { width }
-  var lines = List<Text>(), total = 0
-  for (strip, first, last) in model_slits(strips, cell, limit) {
-    span = if first == last { "{first}" } else { "{first} to {last}" }
-    left = width * if is_upright { strip } else { first - 1 }
-    top = height * if is_upright { first - 1 } else { strip }
-    length = (last - first + 1) * cell
-    lines.push("{strip} and {strip + 1} {span} {left} mm {top} mm {length} mm")
-    total += length
+type CellCount = Int where 0 <= it <= 6
+type Nudge = Int where -1 <= it <= 1
+
+// A limit matters most where it's within a millionth of a slit's length.
+type MaxSlit = unrelated(Length) | cells_wide(CellCount, Nudge) | cells_high(CellCount, Nudge)
+
+fn MaxSlit.millionths(self, width: Length, height: Length) -> i128 {
+  wanted = match self {
+    :unrelated(length) => length.millionths()
+    :cells_wide(count, nudge) => width.millionths() * count + nudge
+    :cells_high(count, nudge) => height.millionths() * count + nudge
   }
 
-  if lines.is_empty() { return (["{title}: nothing to close."], 0) }
-  heading = if is_upright { "Between columns Rows" } else { "Between rows Columns" }
-  lines.insert(0, "{title}: {lines.size.with_noun("slit")} to close, {total} mm in all.")
-  lines.insert(1, "{heading} From left From top Length")
-  (lines, total)
+  min(max(wanted, 0), i128(Int.max_value()))
 }
 
-fn model_advice(upright: Int, sideways: Int) -> Text {
-  if upright < sideways {
-    return "weave upright, which has {sideways - upright} mm less to close"
-  }
-
-  if upright > sideways {
-    return "weave sideways, which has {upright - sideways} mm less to close"
-  }
-
-  if upright == 0 { return "it's a tie, with nothing to close either way" }
-  "it's a tie, with {upright} mm to close either way"
+table UnitChoice | option: Str    | symbol: Str {
+  left_out       | ""             | "mm"
+  mm             | " --unit mm"   | "mm"
+  cm             | " --unit cm"   | "cm"
+  inch           | " --unit inch" | "in"
 }
 
-test "the report matches a plain model" (
-  cells: [[Yarn; 5]; 5],
-  row_count: Side,
-  column_count: Side,
-  width: Side,
-  height: Side,
-  limit: SmallLimit,
+test "the whole report matches a plain model" (
+  sketch: Sketch,
+  width: Length,
+  height: Length,
+  limit: MaxSlit,
+  unit: UnitChoice,
 ) with scenarios {
-  rows =
-    List.filled_by(row_count, row => List.filled_by(column_count, column => cells[row][column]))
-  columns = List.filled_by(column_count, column => rows.map(row => row[column]))
-  (upright_lines, upright) = model_section(columns, true, width, height, limit)
-  (sideways_lines, sideways) = model_section(rows, false, width, height, limit)
-  input = rows.map(row => row.map(yarn => yarn.name).join("")).join("\n")
+  loom = Loom {
+    width: width.millionths(),
+    height: height.millionths(),
+    limit: limit.millionths(width, height),
+    symbol: unit.symbol,
+  }
+
+  var command = "--cell-width {decimal_text(loom.width)} --cell-height {decimal_text(loom.height)}"
+  command.add(" --max-slit {decimal_text(loom.limit)}{unit.option}")
+  if sketch.format_name() is some(name) { command.add(" --format {name}") }
 
   with_tool(() => {
-    ran = run_command(
-      "--cell-width {width} --cell-height {height} --max-slit {limit}",
-      input: input,
-    )
-    expect ran.exit_code == 0
-    [_, upright_part, sideways_part, advice] =
-      ran.stdout.split_text("\n\n").list() else panic("a report has four parts")
-    expect single_spaced(upright_part) == upright_lines
-    expect single_spaced(sideways_part) == sideways_lines
-    expect advice == "Recommendation: {model_advice(upright, sideways)}.\n"
+    expect run_command(command, input: sketch.text())
+      == CommandResult { stdout: model.report(sketch.yarns(), loom) }
   })
-}
-
-fn single_spaced(part: Str) -> List<Text> {
-  part.lines().map(line => line.words().list().join(" "))
 }
