@@ -1,5 +1,5 @@
 #!/bin/sh
-# Runs the built program, $PROGRAM, on a small design and on a very large one.
+# Runs the built program, $PROGRAM, on a small design, on very large ones and on a full disk.
 set -eu
 
 expect_line() {
@@ -19,3 +19,24 @@ awk 'BEGIN {
 expect_line 'Upright (vertical slits): 999 slits to close, 1998000 mm in all.'
 expect_line 'Sideways (horizontal slits): 999 slits to close, 2997000 mm in all.'
 expect_line 'Recommendation: weave upright, which has 999000 mm less to close.'
+
+# A spreadsheet of a million cells, in which each column has its own color, and each color a name
+# that differs from the others only at its end.
+awk 'BEGIN {
+  row = "dark red 1"
+  for (column = 2; column <= 1000; column++) row = row "\tdark red " column
+  for (line = 0; line < 1000; line++) printf "%s\r\n", row
+}' > stripes
+"$PROGRAM" --cell-width 0.125 --cell-height 0.083333 --max-slit 0 --unit inch < stripes > report
+expect_line 'Design: 1,000 columns by 1,000 rows, 125 in wide and 83.333 in high.'
+expect_line 'Upright (vertical slits): 999 slits to close, 83249.667 in in all.'
+expect_line '999 and 1000     1 to 1000  124.875 in      0 in  83.333 in'
+expect_line 'Sideways (horizontal slits): nothing to close.'
+
+# A report that couldn't be written mustn't pass for a whole one.
+if [ -w /dev/full ]; then
+  code=0
+  echo AB | "$PROGRAM" --cell-width 1 --cell-height 1 --max-slit 0 > /dev/full 2> report || code=$?
+  [ "$code" -eq 3 ] || { echo "on a full disk, the exit code was $code"; exit 1; }
+  grep -q '^slits: the report is incomplete: ' report
+fi
