@@ -7,6 +7,9 @@
   leave open".
 - **Do diagonals matter?** We treat each step as a slit of its own, and never join slits that are on
   different boundaries.
+- **Is a spreadsheet's row of empty cells a gap in the design, or just a blank line?** We refuse it,
+  even at the end, since dropping it would join the slits on either side. But in a spreadsheet of
+  one column, an unquoted empty cell can't be told from a blank line, and is skipped.
 
 ## Rules that must always hold
 1. Every slit that's longer than my limit is listed, once, so no long opening surprises me.
@@ -17,6 +20,8 @@
 4. I'm told to weave in the direction with less slit length to close, and that it's a tie only when
    the totals are equal.
 5. A design or a measurement that makes no sense is refused, and I get no report from it.
+6. The report is about the design that I wrote: the same rows and columns, and the same color just
+   where the names are the same.
 
 ## Other rules
 - Colors match only if they're spelled the same, so `R` and `r` differ. Two Unicode encodings of the
