@@ -4,8 +4,9 @@ import unicode
 import ./design { Color, Design }
 import ./palette { Palette }
 
-// How a line is divided into cells: `RRB`, `red red blue` or `dark red,dark red,blue`.
-pub type Format = letters | words | csv
+// How a line is divided into cells: `RRB`, `red red blue` or `dark red,dark red,blue`. The last
+// three are spreadsheets, as `csv` is, and also say what the separator is.
+pub type Format = letters | words | csv | commas | semicolons | tabs
 
 // A format, with all that's needed to divide a line by it.
 type Layout = letters | words | csv(csv.Separator)
@@ -140,6 +141,9 @@ fn choose_layout(lines: [Str], format: Format?) -> Layout {
     :letters => :letters
     :words => :words
     :csv => :csv(separators.first_where(mark => lines.any(line => line.has(mark))) else ',')
+    :commas => :csv(',')
+    :semicolons => :csv(';')
+    :tabs => :csv('\t')
   }
 }
 

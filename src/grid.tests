@@ -90,6 +90,13 @@ test "a format that's given overrides the guess" {
   expect numbered("rgb(1,2,3)\t\trgb(3,2,1)", :words) == "01"
 }
 
+test "a format can name a spreadsheet's separator" {
+  text = "a,a,a;b\tb;a,a,a"
+  expect numbered(text, :commas) == "00100"
+  expect numbered(text, :semicolons) == "010"
+  expect numbered(text, :tabs) == "01"
+}
+
 fn format_of(sketch: Sketch) -> Format? { Format.from_name(try sketch.format_name()) }
 
 test "a design reads back as it was drawn, however it's written" (sketch: Sketch) {
@@ -152,7 +159,7 @@ test "so is any mix of separators, quotes and invisible marks" (picks: List<u8>,
 }
 
 test "so is every text of three such characters" {
-  format = each(none, some(Format.letters), some(Format.words), some(Format.csv))
+  format = if each(true, false) { some(each(Format.all)) } else { none }
   for first in tricky {
     for second in tricky {
       for third in tricky {
