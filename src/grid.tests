@@ -63,6 +63,16 @@ test "a comma divides the cells before a semicolon does, and that before a tab" 
   expect numbered("a\tb;c\nc;a\tb") == "01/10"
 }
 
+test "a comma in a name doesn't divide a sheet of tabs or semicolons" {
+  mark = each("\t", ";")
+  expect numbered("\"red, dark\"{mark}tan\ntan{mark}\"red, dark\"") == "01/10"
+  expect numbered("red, dark{mark}tan\ntan{mark}tan") == "01/11"
+}
+
+test "a sheet that two separators could divide is refused" {
+  expect read("255,0,0{each("\t", ";")}255,0,0", each(none, some(Format.csv))) fails _
+}
+
 test "a row of empty cells is refused, whatever divides them" {
   mark = each(",", ";", "\t")
   format = each(none, some(Format.csv))
