@@ -110,7 +110,24 @@ test "a format can name a spreadsheet's separator" {
 fn format_of(sketch: Sketch) -> Format? { Format.from_name(try sketch.format_name()) }
 
 test "a design reads back as it was drawn, however it's written" (sketch: Sketch) {
-  rows = read(sketch.text(), format_of(sketch)).rows
+  expect_as_drawn(read(sketch.text(), format_of(sketch)), sketch)
+}
+
+test "a sheet's separator is found whatever its names hold, or it's refused as unclear" (
+  drawn: Sketch,
+) {
+  sketch = Sketch { ..drawn, notation: each(:commas, :semicolons, :tabs) }
+  if sketch.column_count == 1 { return }
+  format = each(none, some(Format.csv))
+  if sketch.stray_separators().any(((_, rows)) => rows == sketch.row_count) {
+    expect read(sketch.text(), format) fails _
+  } else {
+    expect_as_drawn(read(sketch.text(), format), sketch)
+  }
+}
+
+fn expect_as_drawn(design: Design, sketch: Sketch) {
+  rows = design.rows
   expect rows.map(row => row.size) == sketch.yarns().map(row => row.size)
 
   // Two cells match just when their yarns do, if each cell's first match is the same in both.
@@ -152,7 +169,7 @@ test "empty cells are refused, by the first one's line and column" (
     cells[row][at] = if sketch.cells[row][at].is_padded { " " } else { "" }
   }
 
-  expect read(sketch.text_of(cells), :csv) fails :empty_cell(line_number, column)
+  expect read(sketch.text_of(cells), format_of(sketch)) fails :empty_cell(line_number, column)
     and (line_number, column) == (sketch.line_number_of(row), first + 1)
 }
 

@@ -14,7 +14,9 @@ pub table Yarn | letter: Str | word: Str   | phrase: Str {
   joined       | "👩‍🌾"        | "darkred"   | "darkred"
   spaced       | "👩"        | "dark_red"  | "dark  red"
   quoted       | "\""        | "\"red\""   | "\"dark\" red"
-  divided      | "🇸🇪"        | "red/tan"   | "red/tan"
+  with_comma   | "🇸🇪"        | "red/tan"   | "255,0,0"
+  with_semi    | "/"         | "red|tan"   | "red; tan"
+  with_tab     | "|"         | "red+tan"   | "red\ttan"
 }
 
 pub type Notation = letters | words | commas | semicolons | tabs
@@ -57,12 +59,28 @@ fn Sketch.yarn_at(self, row: Int, column: Int) -> Yarn {
 
 // Returns the value for --format, or none if it's left to be guessed. One column of names can't be.
 pub fn Sketch.format_name(self) -> Str? {
+  if not @stray_separators().is_empty() { return @notation.name }
   if @prefers_guess and (@notation == :letters or @column_count > 1) { return none }
   match @notation {
     :letters => "letters"
     :words => "words"
     :commas | :semicolons | :tabs => "csv"
   }
+}
+
+// Returns the separators that a spreadsheet has in its unquoted names, each with a count of the
+// rows that have it.
+pub fn Sketch.stray_separators(self) -> List<(Text, Int)> {
+  if @notation is :letters | :words { return [] }
+  rows = @written_cells()
+  [",", ";", "\t"]
+    .map(
+      mark => (
+        Text(mark),
+        Int(rows.count(row => row.any(cell => cell.contains(mark) and not cell.starts_with("\"")))),
+      )
+    )
+    .filter(((_, count)) => count > 0)
 }
 
 pub fn Sketch.written_cells(self) -> List<List<Text>> {
@@ -78,7 +96,7 @@ fn Sketch.written_cell(self, row: Int, column: Int) -> Text {
   var name = match @notation {
     :letters => Text(yarn.letter)
     :words => Text(yarn.word)
-    :commas | :semicolons | :tabs => yarn.phrase.replace("/", @divider())
+    :commas | :semicolons | :tabs => Text(yarn.phrase)
   }
 
   if cell.is_decomposed { name = name.replace("\u{e9}", "e\u{301}") }
