@@ -28,7 +28,7 @@
   same accented letter match.
 - In `letters`, a cell is what a person sees as one character, such as an emoji, and spaces are
   ignored. So a background needs a symbol of its own, such as `.`.
-- In `csv`, the separator is a comma if the design has one, or else a semicolon, or else a tab.
+- In `csv`, a tab next to a comma or a semicolon is taken for padding, unless the format is `tabs`.
   Cells may be quoted, with no spaces outside the quotes. Spaces around a name are dropped, and an
   empty cell is refused. So is a whole row of them: where tabs divide the cells, a line with a tab
   in it is never blank.

@@ -3,6 +3,7 @@ import csv
 import unicode
 import ./design { Color, Design }
 import ./palette { Palette }
+import ./separators
 
 // How a line is divided into cells: `RRB`, `red red blue` or `dark red,dark red,blue`. The last
 // three are spreadsheets, as `csv` is, and also say what the separator is.
@@ -14,6 +15,7 @@ type Layout = letters | words | csv(csv.Separator)
 pub type Problem =
   | not_text
   | no_cells
+  | unclear_separator(Format, Format)
   | uneven_row(line_number: Int, cells: Int, expected: Int)
   | empty_cell(line_number: Int, column: Int)
   | bad_csv(line_number: Int, csv.ErrorKind)
@@ -22,6 +24,9 @@ pub fn Problem.message(self) -> Text {
   match self {
     :not_text => "the design isn't UTF-8 text"
     :no_cells => "the design has no cells"
+    :unclear_separator(first, second) =>
+      "every row has both {first.name} and {second.name}, so say which divide the cells, with "
+        + "--format {first.name} or --format {second.name}"
     :uneven_row(line_number, cells, expected) =>
       "line {line_number} has {cells.with_noun("cell")}, but the first row has {expected}"
     :empty_cell(line_number, column) => "line {line_number} has no color in column {column}"
@@ -84,9 +89,12 @@ spec fn makes_sense(lines: [Str], layout: Layout) -> Bool {
 pub fn read(bytes: [u8], format: Format? = none) -> Design {
   claim if bytes.utf8() is some(input) {
     written = normalized(input).lines()
-    divided_by = choose_layout(written, format)
-    succeeds == makes_sense(written, divided_by)
-      and if succeeds { is_as_written(result, written, divided_by) }
+    if choose_layout(written, format) returns divided_by {
+      succeeds == makes_sense(written, divided_by)
+        and if succeeds { is_as_written(result, written, divided_by) }
+    } else {
+      fails
+    }
   } else {
     fails :not_text
   }
@@ -133,23 +141,31 @@ fn normalized(raw: Str) -> Text {
   unicode.nfc(raw.replace("\u{feff}", "")).replace("\r\n", "\n").replace("\r", "\n")
 }
 
-// A tab comes last, since it may only be padding around one of the others.
-const separators: List<csv.Separator> = [',', ';', '\t']
-
 fn choose_layout(lines: [Str], format: Format?) -> Layout {
+  // Whatever the text, the weaver can get past this by naming the format.
+  claim if fails { format is none or format == :csv }
+
   match format else guess_format(lines) {
     :letters => :letters
     :words => :words
-    :csv => :csv(separators.first_where(mark => lines.any(line => line.has(mark))) else ',')
+    :csv => :csv(separators.choose(lines) catch e {
+      fail Problem.unclear_separator(format_for(e.first), format_for(e.second))
+    })
     :commas => :csv(',')
     :semicolons => :csv(';')
     :tabs => :csv('\t')
   }
 }
 
+table format_for(separator: csv.Separator) -> Format {
+  ','  => :commas
+  ';'  => :semicolons
+  else => :tabs
+}
+
 // Tabs at the ends of a line may be just a margin, so they don't suggest a spreadsheet.
 fn guess_format(lines: [Str]) -> Format {
-  if separators.any(mark => lines.any(line => unicode.trim(line).has(mark))) { return :csv }
+  if separators.marks.any(mark => lines.any(line => unicode.trim(line).has(mark))) { return :csv }
   if lines.any(line => unicode.words(line).size > 1) { :words } else { :letters }
 }
 

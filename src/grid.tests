@@ -58,11 +58,6 @@ test "a quoted cell has no spaces outside its quotes" {
   expect read("\"a\" ,b") fails :bad_csv(1, :text_after_quote)
 }
 
-test "a comma divides the cells before a semicolon does, and that before a tab" {
-  expect numbered("a;b,c\nc,a;b") == "01/10"
-  expect numbered("a\tb;c\nc;a\tb") == "01/10"
-}
-
 test "a comma in a name doesn't divide a sheet of tabs or semicolons" {
   mark = each("\t", ";")
   expect numbered("\"red, dark\"{mark}tan\ntan{mark}\"red, dark\"") == "01/10"
@@ -70,7 +65,14 @@ test "a comma in a name doesn't divide a sheet of tabs or semicolons" {
 }
 
 test "a sheet that two separators could divide is refused" {
-  expect read("255,0,0{each("\t", ";")}255,0,0", each(none, some(Format.csv))) fails _
+  expect read(
+    "255,0,0{each("\t", ";")}255,0,0",
+    each(none, some(Format.csv)),
+  ) fails :unclear_separator(:commas, _)
+  expect read("a;b,c\nc,a;b") fails :unclear_separator(:commas, :semicolons)
+  expect read("a\tb;c\nc;a\tb") fails :unclear_separator(:semicolons, :tabs)
+  expect numbered("a;b,c\nc,a;b", :commas) == "01/10"
+  expect numbered("a\tb;c\nc;a\tb", :semicolons) == "01/10"
 }
 
 test "a row of empty cells is refused, whatever divides them" {
@@ -120,7 +122,7 @@ test "a sheet's separator is found whatever its names hold, or it's refused as u
   if sketch.column_count == 1 { return }
   format = each(none, some(Format.csv))
   if sketch.stray_separators().any(((_, rows)) => rows == sketch.row_count) {
-    expect read(sketch.text(), format) fails _
+    expect read(sketch.text(), format) fails :unclear_separator(_, _)
   } else {
     expect_as_drawn(read(sketch.text(), format), sketch)
   }

@@ -66,6 +66,11 @@ test "a bad design is refused, with no report" with scenarios {
       == refusal(1, "line 2 has no color in column 1")
     expect run_command(sizes, input: "a,b\n\n\"a,b\n")
       == refusal(1, "line 3 isn't valid CSV: a quote isn't closed")
+    expect run_command(sizes, input: "255,0,0\t0,0,255\n") == refusal(
+      1,
+      "every row has both commas and tabs, so say which divide the cells, with "
+        + "--format commas or --format tabs",
+    )
     write_file("latin1.txt", [0xe9, 0x0a])
     expect run_command("{sizes} latin1.txt") == refusal(1, "the design isn't UTF-8 text")
     expect run_command("{sizes} missing") == refusal(2, "\"missing\": no such file or folder")
