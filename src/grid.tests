@@ -89,6 +89,12 @@ test "a spreadsheet's empty cells are refused even if no row has two names" {
   expect read("a\n{mark}\na", :csv) fails :empty_cell(2, 1)
 }
 
+test "a sheet of tabs with one name on each row isn't taken for letters or words" {
+  name = each("red", "dark red", "255,0,0")
+  expect read("{name}\t\t\n\t{name}\t\n\t\t{name}") fails _
+  expect read("\t{name}\t\n\t{name}\t") fails _
+}
+
 test "a line of tabs is blank where tabs don't divide the cells" {
   expect numbered(each("a,b\n\t\nb,a", "a;b\n\t\nb;a", "a b\n\t\nb a", "ab\n\t\nba")) == "01/10"
   expect numbered("a\tb\n\t\nb\ta", each(:words, :letters)) == "01/10"
