@@ -181,6 +181,29 @@ test "empty cells are refused, by the first one's line and column" (
     and (line_number, column) == (sketch.line_number_of(row), first + 1)
 }
 
+test "a sheet is refused whichever of its cells are empty, even if its format is guessed" (
+  drawn: Sketch,
+) {
+  sketch = Sketch { ..drawn, notation: each(:commas, :semicolons, :tabs) }
+  if sketch.column_count == 1 { return }
+
+  // Each row keeps one cell in so many, which for the widest spacing is just one.
+  spacing = each(2, 3, sketch.column_count)
+  var cells = sketch.written_cells(), is_only_indented = sketch.notation == :tabs
+  for row, edit names in cells {
+    kept = Int(sketch.cells[row][0].pick) % min(spacing, names.size)
+    for column, edit name in names {
+      if column % spacing != kept { name = "" }
+    }
+
+    if kept != names.size - 1 { is_only_indented = false }
+  }
+
+  // Names in the last column alone can't be told from a design that's indented.
+  if is_only_indented { return }
+  expect read(sketch.text_of(cells)) fails _
+}
+
 test "any text is read or refused, without a panic" (text: Text, format: Format?) {
   _ = read(text, format) catch _ { return }
 }
