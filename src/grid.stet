@@ -163,9 +163,8 @@ table format_for(separator: csv.Separator) -> Format {
   else => :tabs
 }
 
-// Tabs at the ends of a line may be just a margin, so they don't suggest a spreadsheet.
 fn guess_format(lines: [Str]) -> Format {
-  if separators.marks.any(mark => lines.any(line => unicode.trim(line).has(mark))) { return :csv }
+  if separators.suggests_spreadsheet(lines) { return :csv }
   if lines.any(line => unicode.words(line).size > 1) { :words } else { :letters }
 }
 

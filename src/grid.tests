@@ -90,9 +90,16 @@ test "a spreadsheet's empty cells are refused even if no row has two names" {
 }
 
 test "a sheet of tabs with one name on each row isn't taken for letters or words" {
-  name = each("red", "dark red", "255,0,0")
-  expect read("{name}\t\t\n\t{name}\t\n\t\t{name}") fails _
-  expect read("\t{name}\t\n\t{name}\t") fails _
+  name = each("red", "dark red")
+  expect read("{name}\t\t\n\t{name}\t\n\t\t{name}") fails :empty_cell(1, 2)
+  expect read("\t{name}\t\n\t{name}\t") fails :empty_cell(1, 1)
+  expect read(
+    each("255,0,0\t\t\n\t255,0,0\t\n\t\t255,0,0", "\t255,0,0\t\n\t255,0,0\t")
+  ) fails :unclear_separator(:commas, :tabs)
+}
+
+test "a design may be indented with tabs" {
+  expect numbered(each("\tab\n\t\n\tba", "\ta b\n\tb a", "\ta,b\n\tb,a")) == "01/10"
 }
 
 test "a line of tabs is blank where tabs don't divide the cells" {

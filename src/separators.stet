@@ -6,11 +6,16 @@ import unicode
 pub data Unclear { first: csv.Separator, second: csv.Separator }
 
 // A tab comes last, since it may only be padding around one of the others.
-pub const marks: List<csv.Separator> = [',', ';', '\t']
+const marks: List<csv.Separator> = [',', ';', '\t']
+
+// A tab at the end of a line may be just a margin, so it only counts if every row has a tab.
+pub fn suggests_spreadsheet(lines: [Str]) -> Bool {
+  marks.any(mark => lines.any(line => unicode.trim(line).has(mark))) or could_divide(lines, '\t')
+}
 
 pub fn choose(lines: [Str]) -> csv.Separator {
   bare = lines.map(line => without_quoted_text(line))
-  match marks.filter(mark => could_divide(bare, mark)) {
+  match marks.filter(mark => could_divide(bare.map(line => line[..]), mark)) {
     [only] => only
     [first, second, ..] => fail Unclear { first, second }
 
@@ -20,14 +25,17 @@ pub fn choose(lines: [Str]) -> csv.Separator {
 }
 
 // A sheet with several columns has its separator on every row.
-fn could_divide(lines: [Text], mark: csv.Separator) -> Bool {
+fn could_divide(lines: [Str], mark: csv.Separator) -> Bool {
   lines.all(line => line.has(mark) or unicode.trim(line).is_empty())
     and lines.any(line => if mark == '\t' { has_dividing_tab(line) } else { line.has(mark) })
 }
 
-// A tab in a margin, or next to another mark, is only padding.
+// A tab that indents a row, or is next to another mark, is only padding. One after the last name
+// leaves an empty cell.
 fn has_dividing_tab(line: Str) -> Bool {
-  unicode.split_where(line, c => c is ',' | ';').any(part => unicode.trim(part).has('\t'))
+  (names, margin) = unicode.split_suffix_where(line, c => c.is_space())
+  (margin.has('\t') and not names.is_empty())
+    or unicode.split_where(names, c => c is ',' | ';').any(part => unicode.trim(part).has('\t'))
 }
 
 // Leaves a single quote in place of each quoted stretch.
