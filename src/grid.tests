@@ -20,6 +20,10 @@ test "line endings, blank lines and margins aren't cells" {
   expect numbered(each("AB\r\nBA\r\n", "AB\rBA", "\u{feff}AB\nBA", "\n AB\t\n \nBA\n\n")) == "01/10"
 }
 
+test "a word processor's line break ends a row" {
+  expect numbered(each("AB\u{2028}BA", "AB\u{b}BA")) == "01/10"
+}
+
 test "a byte-order mark is ignored on any line, as when two files are joined" {
   expect numbered(each("ab\n\u{feff}ab", "a b\n\u{feff}a b", "a,b\n\u{feff}a,b")) == "01/01"
   expect numbered(each("ab\n\u{feff}\nab", "a,b\n\u{feff}\na,b")) == "01/01"
