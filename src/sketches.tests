@@ -21,10 +21,16 @@ pub table Yarn | letter: Str | word: Str   | phrase: Str {
 
 pub type Notation = letters | words | commas | semicolons | tabs
 
+// These are all the characters after which Unicode says that a line has to break.
 pub table LineEnd | text: Str {
   lf              | "\n"
   cr_lf           | "\r\n"
   cr              | "\r"
+  vertical_tab    | "\u{b}"
+  form_feed       | "\u{c}"
+  next_line       | "\u{85}"
+  line_mark       | "\u{2028}"
+  paragraph_mark  | "\u{2029}"
 }
 
 // All but the pick are ways to write a cell that mustn't change its color.
