@@ -135,10 +135,15 @@ fn read_lines(lines: [Str], layout: Layout) -> Design {
   Design { rows }
 }
 
-// An accented letter is one color however it's encoded, and some programs end lines with just CR.
-// A byte-order mark can't be seen, and joining two files leaves one in the middle.
+// Besides LF, these are what Unicode counts as the end of a line. CR LF has to come before CR.
+const line_ends = ["\r\n", "\r", "\u{b}", "\u{c}", "\u{85}", "\u{2028}", "\u{2029}"]
+
+// An accented letter is one color however it's encoded. A byte-order mark can't be seen, and
+// joining two files leaves one in the middle.
 fn normalized(raw: Str) -> Text {
-  unicode.nfc(raw.replace("\u{feff}", "")).replace("\r\n", "\n").replace("\r", "\n")
+  var text = unicode.nfc(raw.replace("\u{feff}", ""))
+  for line_end in line_ends { text = text.replace(line_end, "\n") }
+  text
 }
 
 fn choose_layout(lines: [Str], format: Format?) -> Layout {
