@@ -30,6 +30,12 @@ test "a byte-order mark is ignored on any line, as when two files are joined" {
   expect read(each("\n\u{feff}", "\u{feff}\u{feff}"), each(Format.all)) fails :no_cells
 }
 
+test "a character that can't be seen is neither a cell nor a difference in color" {
+  expect numbered("\u{2b1c}\u{fe0f}\u{2b1c}") == "00"  // A white square, as two keyboards type it.
+  expect numbered(each("AA\nAA", "\u{200e}AA\n\u{200e}AA", "A\u{200b}A\nA\u{200b}A")) == "00/00"
+  expect numbered("red,red\u{200b}\n\u{200b}\nred\u{200d},r\u{ad}ed") == "00/00"
+}
+
 test "a design has to be a rectangle of cells" {
   expect read(each("", "\n \n", "\u{feff}", "\u{a0}")) fails :no_cells
   expect read("AB\n\nABA") fails :uneven_row(3, 3, 2)
