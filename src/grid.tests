@@ -36,6 +36,13 @@ test "a character that can't be seen is neither a cell nor a difference in color
   expect numbered("red,red\u{200b}\n\u{200b}\nred\u{200d},r\u{ad}ed") == "00/00"
 }
 
+test "an emoji keeps the unseen characters that make it what it is" {
+  england = "\u{1f3f4}\u{e0067}\u{e0062}\u{e0065}\u{e006e}\u{e0067}\u{e007f}"
+  scotland = "\u{1f3f4}\u{e0067}\u{e0062}\u{e0073}\u{e0063}\u{e0074}\u{e007f}"
+  expect numbered("{england}{scotland}\u{1f3f4}{england}\u{200d}") == "0120"
+  expect numbered("❤\u{fe0f}\u{200d}🔥❤\u{200d}🔥❤🔥") == "0012"
+}
+
 test "a design has to be a rectangle of cells" {
   expect read(each("", "\n \n", "\u{feff}", "\u{a0}")) fails :no_cells
   expect read("AB\n\nABA") fails :uneven_row(3, 3, 2)

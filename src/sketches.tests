@@ -33,8 +33,24 @@ pub table LineEnd | text: Str {
   paragraph_mark  | "\u{2029}"
 }
 
+// Pasted text can have any of these, and none of them shows.
+pub table Unseen    | text: Str {
+  nothing           | ""
+  zero_width_space  | "\u{200b}"
+  non_joiner        | "\u{200c}"
+  joiner            | "\u{200d}"
+  direction_mark    | "\u{200e}"
+  direction_isolate | "\u{2066}"
+  word_joiner       | "\u{2060}"
+  soft_hyphen       | "\u{ad}"
+  text_style        | "\u{fe0e}"
+  emoji_style       | "\u{fe0f}"
+  byte_order_mark   | "\u{feff}"
+  tag               | "\u{e0067}"
+}
+
 // All but the pick are ways to write a cell that mustn't change its color.
-pub data Cell { pick: u8, is_padded: Bool, is_quoted: Bool, is_decomposed: Bool }
+pub data Cell { pick: u8, is_padded: Bool, is_quoted: Bool, is_decomposed: Bool, unseen: Unseen }
 
 pub type Side = Int where 1 <= it <= 12
 
@@ -107,6 +123,11 @@ fn Sketch.written_cell(self, row: Int, column: Int) -> Text {
 
   if cell.is_decomposed { name = name.replace("\u{e9}", "e\u{301}") }
 
+  // A joiner between two emoji does show, since it makes them one.
+  if not (cell.unseen == :joiner and @notation == :letters and name.contains("👩")) {
+    name.add(cell.unseen.text)
+  }
+
   // Spaces between letters would make them words, unless the format is given.
   if cell.is_padded and not (@notation == :letters and @prefers_guess) { name = " {name}\u{a0}" }
   if @notation is :letters | :words { return name }
@@ -133,7 +154,10 @@ pub fn Sketch.text(self) -> Text { @text_of(@written_cells()) }
 pub fn Sketch.text_of(self, rows: [List<Text>]) -> Text {
   var lines = List<Text>()
   for index, row in rows {
-    if @has_blank_line_before[index] { lines.push(" ".repeat(index % 2)) }
+    if @has_blank_line_before[index] {
+      lines.push(" ".repeat(index % 2) + @cells[index][0].unseen.text)
+    }
+
     lines.push(row.join(@divider()))
   }
 
