@@ -33,7 +33,10 @@
   empty cell is refused. So is a whole row of them: where tabs divide the cells, a line with a tab
   in it is never blank.
 - A design has no header or comments, so `#` can be a color. Blank lines are skipped, and lines may
-  end with LF, CR LF, CR or any other Unicode line break. A byte-order mark is ignored wherever it is.
+  end with LF, CR LF, CR or any other Unicode line break.
+- Characters that can't be seen are ignored, such as a byte-order mark, a zero-width space or a
+  variation selector. So an emoji's text and picture styles are one color. Those that make a joined
+  emoji or a flag are kept.
 - A cell's width and height have to be more than 0. The limit may be 0, which lists every slit.
 - A length with more than six decimal places is refused, and never rounded.
 - If neither direction has anything to close, that's a tie.

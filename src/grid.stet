@@ -3,6 +3,7 @@ import csv
 import unicode
 import ./design { Color, Design }
 import ./palette { Palette }
+import ./plain_text { normalized }
 import ./separators
 
 // How a line is divided into cells: `RRB`, `red red blue` or `dark red,dark red,blue`. The last
@@ -133,17 +134,6 @@ fn read_lines(lines: [Str], layout: Layout) -> Design {
 
   if rows.is_empty() { fail Problem.no_cells }
   Design { rows }
-}
-
-// Besides LF, these are what Unicode counts as the end of a line. CR LF has to come before CR.
-const line_ends = ["\r\n", "\r", "\u{b}", "\u{c}", "\u{85}", "\u{2028}", "\u{2029}"]
-
-// An accented letter is one color however it's encoded. A byte-order mark can't be seen, and
-// joining two files leaves one in the middle.
-fn normalized(raw: Str) -> Text {
-  var text = unicode.nfc(raw.replace("\u{feff}", ""))
-  for line_end in line_ends { text = text.replace(line_end, "\n") }
-  text
 }
 
 fn choose_layout(lines: [Str], format: Format?) -> Layout {
