@@ -50,6 +50,11 @@ test "a design has to be a rectangle of cells" {
   expect read([0xff, 0xfe]) fails :not_text
 }
 
+test "UTF-16 with no byte-order mark, and a terminal's color codes, are refused" {
+  expect read("\u{0}A\u{0}A\u{0}\n\u{0}A\u{0}A\u{0}\n") fails _
+  expect read("\u{1b}[31m##\u{1b}[0m\n\u{1b}[32m##\u{1b}[0m\n") fails _
+}
+
 test "colors can be words" {
   expect numbered("red  red blue\n#fff red red") == "001/200"
   expect numbered("1 12 2\n12 1 1") == "012/100"
