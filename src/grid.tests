@@ -233,6 +233,21 @@ test "a sheet is refused whichever of its cells are empty, even if its format is
   expect read(sketch.text_of(cells)) fails _
 }
 
+// These are all of the control characters but the tab and the line breaks.
+type ControlCode = u8 where it < 0x09 or 0x0e <= it < 0x20 or (0x7f <= it < 0xa0 and it != 0x85)
+
+test "a design with a control character in any cell is refused" (
+  sketch: Sketch,
+  row_pick: u8,
+  column_pick: u8,
+  code: ControlCode,
+) {
+  row = Int(row_pick) % sketch.row_count
+  var cells = sketch.written_cells()
+  cells[row][Int(column_pick) % sketch.column_count] = "{Char(code)}"
+  expect read(sketch.text_of(cells), format_of(sketch)) fails _
+}
+
 test "any text is read or refused, without a panic" (text: Text, format: Format?) {
   _ = read(text, format) catch _ { return }
 }
