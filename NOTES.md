@@ -37,6 +37,7 @@
 - Characters that can't be seen are ignored, such as a byte-order mark, a zero-width space or a
   variation selector. So an emoji's text and picture styles are one color. Those that make a joined
   emoji or a flag are kept.
+- A control character, other than a tab or a line break, is refused.
 - A cell's width and height have to be more than 0. The limit may be 0, which lists every slit.
 - A length with more than six decimal places is refused, and never rounded.
 - If neither direction has anything to close, that's a tie.

@@ -20,6 +20,9 @@ pub type Problem =
   | uneven_row(line_number: Int, cells: Int, expected: Int)
   | empty_cell(line_number: Int, column: Int)
   | bad_csv(line_number: Int, csv.ErrorKind)
+  | control_character(line_number: Int)
+
+type ControlCharacter {}
 
 pub fn Problem.message(self) -> Text {
   match self {
@@ -32,6 +35,8 @@ pub fn Problem.message(self) -> Text {
       "line {line_number} has {cells.with_noun("cell")}, but the first row has {expected}"
     :empty_cell(line_number, column) => "line {line_number} has no color in column {column}"
     :bad_csv(line_number, kind) => "line {line_number} isn't valid CSV: {kind.message()}"
+    :control_character(line_number) =>
+      "line {line_number} has a control character, so the design isn't plain UTF-8 text"
   }
 }
 
@@ -122,7 +127,13 @@ fn read_lines(lines: [Str], layout: Layout) -> Design {
     if not is_row(line, layout) { continue }
     prove row_lines(lines, layout).has(index)
     prove every at in row_lines(lines[..index], layout) { row_lines(lines, layout).has(at) }
-    names = names_in(line, layout) catch e { fail Problem.bad_csv(line_number, e.kind) }
+    names = names_in(line, layout) catch e {
+      match e {
+        csv.ParseError(error) => fail Problem.bad_csv(line_number, error.kind)
+        ControlCharacter(_) => fail Problem.control_character(line_number)
+      }
+    }
+
     if names.find("") is some(column) { fail Problem.empty_cell(line_number, column + 1) }
     if rows.first() is some(first) and names.size != first.size {
       prove first.size == written_names(lines[row_lines(lines[..index], layout)[0]], layout).size
@@ -169,6 +180,7 @@ fn is_row(line: Str, layout: Layout) -> Bool {
 }
 
 fn names_in(line: Str, layout: Layout) -> List<Text> {
+  if line.chars.any(c => c != '\t' and unicode.category(c) == :control) { fail ControlCharacter {} }
   match layout {
     :letters => letters(line)
     :words => unicode.words(line).map(word => Text(word))

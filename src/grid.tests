@@ -51,8 +51,8 @@ test "a design has to be a rectangle of cells" {
 }
 
 test "UTF-16 with no byte-order mark, and a terminal's color codes, are refused" {
-  expect read("\u{0}A\u{0}A\u{0}\n\u{0}A\u{0}A\u{0}\n") fails _
-  expect read("\u{1b}[31m##\u{1b}[0m\n\u{1b}[32m##\u{1b}[0m\n") fails _
+  expect read("\u{0}A\u{0}A\u{0}\n\u{0}A\u{0}A\u{0}\n") fails :control_character(1)
+  expect read("\u{1b}[31m##\u{1b}[0m\n\u{1b}[32m##\u{1b}[0m\n") fails :control_character(1)
 }
 
 test "colors can be words" {
@@ -245,7 +245,8 @@ test "a design with a control character in any cell is refused" (
   row = Int(row_pick) % sketch.row_count
   var cells = sketch.written_cells()
   cells[row][Int(column_pick) % sketch.column_count] = "{Char(code)}"
-  expect read(sketch.text_of(cells), format_of(sketch)) fails _
+  expect read(sketch.text_of(cells), format_of(sketch)) fails :control_character(line_number)
+    and line_number == sketch.line_number_of(row)
 }
 
 test "any text is read or refused, without a panic" (text: Text, format: Format?) {

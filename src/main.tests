@@ -71,6 +71,8 @@ test "a bad design is refused, with no report" with scenarios {
       "every row has both commas and tabs, so say which divide the cells, with "
         + "--format commas or --format tabs",
     )
+    expect run_command(sizes, input: "AB\nA\u{0}\n")
+      == refusal(1, "line 2 has a control character, so the design isn't plain UTF-8 text")
     write_file("latin1.txt", [0xe9, 0x0a])
     expect run_command("{sizes} latin1.txt") == refusal(1, "the design isn't UTF-8 text")
     expect run_command("{sizes} missing") == refusal(2, "\"missing\": no such file or folder")
