@@ -56,6 +56,11 @@ fn run(options: Options) -> u8 {
 
   claim if result is not 0 | 3 { io.printed() == [] }
 
+  // It gives up on reading or writing only if that was tried, and failed.
+  claim io.Reader.read_all returned _
+    or (result == 2 and (io.reader_or_stdin failed _ or io.Reader.read_all failed _))
+  claim if result == 3 { io.with_stdout failed _ }
+
   bytes = io.reader_or_stdin(options.design?.path()).read_all() catch e {
     return io.report(2, "slits: {e}")
   }
