@@ -10,6 +10,16 @@
 - **Is a spreadsheet's row of empty cells a gap in the design, or just a blank line?** We refuse it,
   even at the end, since dropping it would join the slits on either side. But in a spreadsheet of
   one column, an unquoted empty cell can't be told from a blank line, and is skipped.
+- **Should a space be a background color in `letters`?** We ignore spaces. So a stripe or a diagonal
+  that's drawn on spaces, with as many letters on each row, closes up into a block, and may be
+  reported as having nothing to close. We could refuse rows that are indented differently, but then
+  a stray space would be refused too.
+- **Should the format be guessed at all?** The guess misreads some designs, and only the size on the
+  report's first line shows it: words with commas in them, as in `rgb(1,2,3) rgb(4,5,6)`; letters
+  that use `,` or `;` as a color; and a single column of names, which is read as letters or words.
+  Each is read correctly with `--format`. We could require that option.
+- **Can a file hold two designs?** We say no, and skip blank lines, so two designs of the same width
+  are read as one, with slits along the join. We could refuse a blank line between rows.
 
 ## Rules that must always hold
 1. Every slit that's longer than my limit is listed, once, so no long opening surprises me.
