@@ -50,6 +50,54 @@ test "each format gives the same report" with scenarios {
   })
 }
 
+const two_stripes_report = """
+  Design: 2 columns by 3 rows, 10 mm wide and 12 mm high.
+  Slits longer than 10 mm need closing.
+  Positions count from the top left of the design as it's drawn.
+
+  Upright (vertical slits): 1 slit to close, 12 mm in all.
+  Between columns  Rows    From left  From top  Length
+  1 and 2          1 to 3       5 mm      0 mm   12 mm
+
+  Sideways (horizontal slits): nothing to close.
+
+  Recommendation: weave sideways, which has 12 mm less to close.
+
+  """
+
+const five_by_four = "--cell-width 5 --cell-height 4"
+
+test "margins are ignored after a row, in a spreadsheet and if the format is named" with scenarios {
+  with_tool(() => {
+    expect run_command(
+      "{five_by_four} --max-slit 10 --format letters",
+      input: "  RB\n\tRB\n  \n RB\n",
+    ) == CommandResult { stdout: two_stripes_report }
+    expect run_command("{five_by_four} --max-slit 10", input: "RBB \n\nRBB\nRBB  \n")
+      == CommandResult {
+        stdout: two_stripes_report.replace("2 columns by 3 rows, 10", "3 columns by 3 rows, 15"),
+      }
+
+    expect run_command("{five_by_four} --max-slit 5", input: "  red, red\n  tan, tan\n")
+      == CommandResult {
+        stdout: """
+          Design: 2 columns by 2 rows, 10 mm wide and 8 mm high.
+          Slits longer than 5 mm need closing.
+          Positions count from the top left of the design as it's drawn.
+
+          Upright (vertical slits): nothing to close.
+
+          Sideways (horizontal slits): 1 slit to close, 10 mm in all.
+          Between rows  Columns  From left  From top  Length
+          1 and 2       1 to 2        0 mm      4 mm   10 mm
+
+          Recommendation: weave upright, which has 10 mm less to close.
+
+          """,
+      }
+  })
+}
+
 test "the unit labels the lengths, and doesn't convert them" with scenarios {
   with_tool(() => {
     expect run_command("{sizes} --unit inch flag.txt").stdout == flag_report.replace(" mm", " in")
@@ -76,6 +124,29 @@ test "a bad design is refused, with no report" with scenarios {
     write_file("latin1.txt", [0xe9, 0x0a])
     expect run_command("{sizes} latin1.txt") == refusal(1, "the design isn't UTF-8 text")
     expect run_command("{sizes} missing") == refusal(2, "\"missing\": no such file or folder")
+  })
+}
+
+fn leading_space_refusal(line_number: Int) -> CommandResult {
+  refusal(
+    1,
+    "line {line_number} begins with a space or a tab, so give the background a symbol such as "
+      + "\".\", or pass --format letters or --format words to ignore it",
+  )
+}
+
+test "a design that's drawn on spaces is refused, with no report" with scenarios {
+  (input, line_number) = each(
+    ("RR   \n RR  \n  RR \n   RR\n", 2),
+    ("  R  \n  R  \n", 1),
+    ("RRRR\n    \nRRRR\n", 2),
+    ("\u{feff}\u{3000}🟩\n🟩🟩🟩\n", 1),
+    ("red red\n\n\tred red\n", 3),
+    ("RR\nRRR\n RR\n", 3),
+  )
+
+  with_tool(() => {
+    expect run_command(sizes, input: input) == leading_space_refusal(line_number)
   })
 }
 
