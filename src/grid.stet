@@ -105,6 +105,13 @@ pub fn read(bytes: [u8], format: Format? = none) -> Design {
     fails :not_text
   }
 
+  // A guess never takes what may be a background for a margin, unless it finds a spreadsheet.
+  claim if format is none and succeeds and bytes.utf8() is some(input) {
+    written = normalized(input).lines()
+    separators.suggests_spreadsheet(written)
+      or every line in written { not begins_with_space(line) }
+  }
+
   raw = bytes.utf8() else fail Problem.not_text
   text = normalized(raw)
   lines = text.lines()
@@ -173,6 +180,8 @@ fn guess_format(lines: [Str]) -> Format {
   if separators.suggests_spreadsheet(lines) { return :csv }
   if lines.any(line => unicode.words(line).size > 1) { :words } else { :letters }
 }
+
+fn begins_with_space(line: Str) -> Bool { line.chars.first() is some(c) and c.is_space() }
 
 // Where tabs divide the cells, a line of tabs isn't blank: it's a row of empty cells.
 fn is_row(line: Str, layout: Layout) -> Bool {

@@ -1,7 +1,7 @@
 // These tests run the real main on a simulated machine.
 import server/scenarios { CommandResult, run_command, start_command, write_file }
 import ./model { Loom, decimal_text }
-import ./sketches { Sketch }
+import ./sketches { Sketch, spaces }
 
 const sizes = "--cell-width 3 --cell-height 2 --max-slit 4"
 
@@ -147,6 +147,36 @@ test "a design that's drawn on spaces is refused, with no report" with scenarios
 
   with_tool(() => {
     expect run_command(sizes, input: input) == leading_space_refusal(line_number)
+  })
+}
+
+test "so is any design whose background is any kind of space, and reaches its left edge" (
+  drawn: Sketch,
+  row_pick: u8,
+  space_pick: u8,
+) with scenarios {
+  sketch = Sketch { ..drawn, notation: each(:letters, :words), prefers_guess: true }
+  yarns = sketch.yarns()
+  background = yarns[Int(row_pick) % yarns.size][0]
+  space = spaces.char_list()[Int(space_pick) % spaces.char_count()]
+  var cells = sketch.written_cells()
+  for row, edit names in cells {
+    for column, edit name in names {
+      // A tab further along the line could make the design a spreadsheet.
+      shown = if space == '\t' and column > 0 { " " } else { "{space}" }
+      if yarns[row][column] == background { name = sketch.cells[row][column].unseen.text + shown }
+    }
+  }
+
+  first_row = yarns.find_where(row => row[0] == background) else panic("it's from the first column")
+  expected = if yarns.all(row => row.all(yarn => yarn == background)) {
+    refusal(1, "the design has no cells")
+  } else {
+    leading_space_refusal(sketch.line_number_of(first_row))
+  }
+
+  with_tool(() => {
+    expect run_command(sizes, input: sketch.text_of(cells)) == expected
   })
 }
 

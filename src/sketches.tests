@@ -49,6 +49,10 @@ pub table Unseen    | text: Str {
   tag               | "\u{e0067}"
 }
 
+// These are all of Unicode's white space but the line breaks.
+pub const spaces = "\t \u{a0}\u{1680}\u{202f}\u{205f}\u{3000}"
+  + "\u{2000}\u{2001}\u{2002}\u{2003}\u{2004}\u{2005}\u{2006}\u{2007}\u{2008}\u{2009}\u{200a}"
+
 // All but the pick are ways to write a cell that mustn't change its color.
 pub data Cell { pick: u8, is_padded: Bool, is_quoted: Bool, is_decomposed: Bool, unseen: Unseen }
 
@@ -129,13 +133,21 @@ fn Sketch.written_cell(self, row: Int, column: Int) -> Text {
   }
 
   // Spaces between letters would make them words, unless the format is given.
-  if cell.is_padded and not (@notation == :letters and @prefers_guess) { name = " {name}\u{a0}" }
+  if cell.is_padded and not (@notation == :letters and @prefers_guess) {
+    name = "{@margin()}{name}\u{a0}"
+  }
+
   if @notation is :letters | :words { return name }
   if cell.is_quoted or name.has('"') or name.contains(@divider()) {
     return "\"{name.replace("\"", "\"\"")}\""
   }
 
   name
+}
+
+// Letters and words can only have a left margin if the format is given.
+fn Sketch.margin(self) -> Str {
+  if @prefers_guess and @notation is :letters | :words { "" } else { " " }
 }
 
 fn Sketch.divider(self) -> Str {
@@ -155,7 +167,7 @@ pub fn Sketch.text_of(self, rows: [List<Text>]) -> Text {
   var lines = List<Text>()
   for index, row in rows {
     if @has_blank_line_before[index] {
-      lines.push(" ".repeat(index % 2) + @cells[index][0].unseen.text)
+      lines.push(@margin().repeat(index % 2) + @cells[index][0].unseen.text)
     }
 
     lines.push(row.join(@divider()))
