@@ -10,10 +10,6 @@
 - **Is a spreadsheet's row of empty cells a gap in the design, or just a blank line?** We refuse it,
   even at the end, since dropping it would join the slits on either side. But in a spreadsheet of
   one column, an unquoted empty cell can't be told from a blank line, and is skipped.
-- **Should a space be a background color in `letters`?** We ignore spaces. So a stripe or a diagonal
-  that's drawn on spaces, with as many letters on each row, closes up into a block, and may be
-  reported as having nothing to close. We could refuse rows that are indented differently, but then
-  a stray space would be refused too.
 - **Should the format be guessed at all?** The guess misreads some designs, and only the size on the
   report's first line shows it: words with commas in them, as in `rgb(1,2,3) rgb(4,5,6)`; letters
   that use `,` or `;` as a color; and a single column of names, which is read as letters or words.
@@ -32,12 +28,15 @@
 5. A design or a measurement that makes no sense is refused, and I get no report from it.
 6. The report is about the design that I wrote: the same rows and columns, and the same color just
    where the names are the same.
+7. If I name no format, a design of letters or words with a line that begins with a space or a tab
+   never gets a report.
 
 ## Other rules
 - Colors match only if they're spelled the same, so `R` and `r` differ. Two Unicode encodings of the
   same accented letter match.
-- In `letters`, a cell is what a person sees as one character, such as an emoji, and spaces are
-  ignored. So a background needs a symbol of its own, such as `.`.
+- In `letters`, a cell is what a person sees as one character, such as an emoji.
+- The refusal of a line that begins with a space names the first such line, and comes before any
+  complaint about uneven rows or control characters. But a text of blank lines has "no cells".
 - In `csv`, a tab next to a comma or a semicolon is taken for padding, unless the format is `tabs`.
   Cells may be quoted, with no spaces outside the quotes. Spaces around a name are dropped, and an
   empty cell is refused. So is a whole row of them: where tabs divide the cells, a line with a tab

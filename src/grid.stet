@@ -17,6 +17,7 @@ pub type Problem =
   | not_text
   | no_cells
   | unclear_separator(Format, Format)
+  | leading_space(line_number: Int)
   | uneven_row(line_number: Int, cells: Int, expected: Int)
   | empty_cell(line_number: Int, column: Int)
   | bad_csv(line_number: Int, csv.ErrorKind)
@@ -31,6 +32,9 @@ pub fn Problem.message(self) -> Text {
     :unclear_separator(first, second) =>
       "every row has both {first.name} and {second.name}, so say which divide the cells, with "
         + "--format {first.name} or --format {second.name}"
+    :leading_space(line_number) =>
+      "line {line_number} begins with a space or a tab, so give the background a symbol such as "
+        + "\".\", or pass --format letters or --format words to ignore it"
     :uneven_row(line_number, cells, expected) =>
       "line {line_number} has {cells.with_noun("cell")}, but the first row has {expected}"
     :empty_cell(line_number, column) => "line {line_number} has no color in column {column}"
@@ -157,6 +161,9 @@ fn read_lines(lines: [Str], layout: Layout) -> Design {
 fn choose_layout(lines: [Str], format: Format?) -> Layout {
   // Whatever the text, the weaver can get past this by naming the format.
   claim if fails { format is none or format == :csv }
+  claim if fails {
+    fails :unclear_separator(_, _) or (format is none and guess_format(lines) fails _)
+  }
 
   match format else guess_format(lines) {
     :letters => :letters
@@ -177,7 +184,21 @@ table format_for(separator: csv.Separator) -> Format {
 }
 
 fn guess_format(lines: [Str]) -> Format {
+  claim if fails {
+    fails :leading_space(line_number)
+      and not separators.suggests_spreadsheet(lines)
+      and begins_with_space(lines[line_number - 1])
+      and every line in lines[..line_number - 1] { not begins_with_space(line) }
+  }
+
   if separators.suggests_spreadsheet(lines) { return :csv }
+
+  // The space could be a margin or a background. Blank lines alone are refused later, as no cells.
+  if lines.find_where(begins_with_space) is some(index)
+      and lines.any(line => is_row(line, :letters)) {
+    fail Problem.leading_space(index + 1)
+  }
+
   if lines.any(line => unicode.words(line).size > 1) { :words } else { :letters }
 }
 

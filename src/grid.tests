@@ -1,4 +1,4 @@
-import ./sketches { Sketch }
+import ./sketches { Sketch, Unseen, spaces }
 
 // Writes a design back as color numbers, with a slash between rows.
 fn numbered(text: Str, format: Format? = none) -> Text {
@@ -17,7 +17,9 @@ test "a letter is what a person sees as one" {
 }
 
 test "line endings, blank lines and margins aren't cells" {
-  expect numbered(each("AB\r\nBA\r\n", "AB\rBA", "\u{feff}AB\nBA", "\n AB\t\n \nBA\n\n")) == "01/10"
+  expect numbered(each("AB\r\nBA\r\n", "AB\rBA", "\u{feff}AB\nBA", "\nAB\t\n\nBA\n\n")) == "01/10"
+  expect numbered("\n AB\t\n \nBA\n\n", :letters) == "01/10"
+  expect read("\n AB\t\n \nBA\n\n") fails :leading_space(2)
 }
 
 test "a word processor's line break ends a row" {
@@ -120,12 +122,27 @@ test "a sheet of tabs with one name on each row isn't taken for letters or words
   ) fails :unclear_separator(:commas, :tabs)
 }
 
-test "a design may be indented with tabs" {
-  expect numbered(each("\tab\n\t\n\tba", "\ta b\n\tb a", "\ta,b\n\tb,a")) == "01/10"
+test "a design may be indented with tabs if it's a spreadsheet, or its format is named" {
+  expect numbered("\ta,b\n\tb,a") == "01/10"
+  (text, format) = each(("\tab\n\t\n\tba", Format.letters), ("\ta b\n\tb a", Format.words))
+  expect numbered(text, format) == "01/10"
+  expect read(text) fails :leading_space(1)
+}
+
+test "so may it with any other space, even behind a character that can't be seen" {
+  margin = "{each(Unseen.all).text}{each(spaces.char_list())}"
+  expect numbered("a,b\n{margin}b,a") == "01/10"
+  expect numbered("a b\n{margin}b a", each(:letters, :words)) == "01/10"
+  expect read("ab\n{margin}ba") fails :leading_space(2)
+  expect read("ab\nba\n{margin}") fails :leading_space(3)
+  expect read("{margin}\n{margin}") fails :no_cells
 }
 
 test "a line of tabs is blank where tabs don't divide the cells" {
-  expect numbered(each("a,b\n\t\nb,a", "a;b\n\t\nb;a", "a b\n\t\nb a", "ab\n\t\nba")) == "01/10"
+  expect numbered(each("a,b\n\t\nb,a", "a;b\n\t\nb;a")) == "01/10"
+  expect numbered("a b\n\t\nb a", :words) == "01/10"
+  expect numbered("ab\n\t\nba", :letters) == "01/10"
+  expect read(each("a b\n\t\nb a", "ab\n\t\nba")) fails :leading_space(2)
   expect numbered("a\tb\n\t\nb\ta", each(:words, :letters)) == "01/10"
   expect numbered("a\tb\n\n \nb\ta") == "01/10"
 }
@@ -218,18 +235,14 @@ test "a sheet is refused whichever of its cells are empty, even if its format is
 
   // Each row keeps one cell in so many, which for the widest spacing is just one.
   spacing = each(2, 3, sketch.column_count)
-  var cells = sketch.written_cells(), is_only_indented = sketch.notation == :tabs
+  var cells = sketch.written_cells()
   for row, edit names in cells {
     kept = Int(sketch.cells[row][0].pick) % min(spacing, names.size)
     for column, edit name in names {
       if column % spacing != kept { name = "" }
     }
-
-    if kept != names.size - 1 { is_only_indented = false }
   }
 
-  // Names in the last column alone can't be told from a design that's indented.
-  if is_only_indented { return }
   expect read(sketch.text_of(cells)) fails _
 }
 
