@@ -70,6 +70,11 @@ test "colors can come from a spreadsheet" {
   expect numbered("\"red, dark\",blue\n\"blue\",red") == "01/12"
 }
 
+test "a tab on either side of a comma or a semicolon is only padding" {
+  divider = "{each("", "\t", "\t ")}{each(",", ";")}{each("", "\t", " \t")}"
+  expect numbered("red{divider}blue\nblue{divider}red", each(none, some(Format.csv))) == "01/10"
+}
+
 test "a spreadsheet's cells all need a color" {
   expect read("a,b,c\na, ,c") fails :empty_cell(2, 2)
   expect read("a,b,\na,b,") fails :empty_cell(1, 3)

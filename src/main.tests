@@ -98,6 +98,13 @@ test "margins are ignored after a row, in a spreadsheet and if the format is nam
   })
 }
 
+test "a tab after each semicolon doesn't make the separator unclear" with scenarios {
+  with_tool(() => {
+    expect run_command("{five_by_four} --max-slit 10", input: "red;\tblue\n".repeat(3))
+      == CommandResult { stdout: two_stripes_report }
+  })
+}
+
 test "the unit labels the lengths, and doesn't convert them" with scenarios {
   with_tool(() => {
     expect run_command("{sizes} --unit inch flag.txt").stdout == flag_report.replace(" mm", " in")
