@@ -1,6 +1,10 @@
 # Notes
 
 ## Open questions about the spec
+- **Should a joiner or a tag between a letter and its accent be ignored?** Other unseen characters
+  are, but U+200D and U+E0020 to U+E007F are kept anywhere inside what's seen as one character. So
+  `e`, U+200D and U+0301 isn't the same color as U+00E9, and they get a slit. We've left that, since
+  ignoring them would change reports that are given today, and some scripts spell with a joiner.
 - **How much of a long slit has to be closed?** We count all of it, since it's sewn or interlocked
   from end to end. Counting only the part above the limit could change the recommendation.
 - **Is a slit of exactly the limit too long?** We say no: the limit is "the longest slit they'll
@@ -44,8 +48,8 @@
 - A design has no header or comments, so `#` can be a color. Blank lines are skipped, and lines may
   end with LF, CR LF, CR or any other Unicode line break.
 - Characters that can't be seen are ignored, such as a byte-order mark, a zero-width space or a
-  variation selector. So an emoji's text and picture styles are one color. Those that make a joined
-  emoji or a flag are kept.
+  variation selector. So an emoji's text and picture styles are one color. A joiner or a tag inside
+  a character is kept, as in a joined emoji or a flag.
 - A control character, other than a tab or a line break, is refused.
 - A cell's width and height have to be more than 0. The limit may be 0, which lists every slit.
 - A length with more than six decimal places is refused, and never rounded.

@@ -38,6 +38,13 @@ test "a character that can't be seen is neither a cell nor a difference in color
   expect numbered("red,red\u{200b}\n\u{200b}\nred\u{200d},r\u{ad}ed") == "00/00"
 }
 
+test "nor does it part a letter from its accent" {
+  // A joiner or a tag does, which is an open question in NOTES.md.
+  unseen = each(Unseen.all.filter(kind => kind is not :joiner | :tag))
+  expect numbered("\u{e9}e{unseen.text}\u{301}e") == "001"
+  expect numbered(["caf\u{e9}", "cafe{unseen.text}\u{301}", "cafe"].join(each(" ", ","))) == "001"
+}
+
 test "an emoji keeps the unseen characters that make it what it is" {
   england = "\u{1f3f4}\u{e0067}\u{e0062}\u{e0065}\u{e006e}\u{e0067}\u{e007f}"
   scotland = "\u{1f3f4}\u{e0067}\u{e0062}\u{e0073}\u{e0063}\u{e0074}\u{e007f}"

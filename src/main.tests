@@ -105,6 +105,26 @@ test "a tab after each semicolon doesn't make the separator unclear" with scenar
   })
 }
 
+test "an unseen character before an accent doesn't make a slit" with scenarios {
+  with_tool(() => {
+    expect run_command("{five_by_four} --max-slit 10", input: "\u{e9}e\u{200b}\u{301}\n".repeat(3))
+      == CommandResult {
+        stdout: """
+          Design: 2 columns by 3 rows, 10 mm wide and 12 mm high.
+          Slits longer than 10 mm need closing.
+          Positions count from the top left of the design as it's drawn.
+
+          Upright (vertical slits): nothing to close.
+
+          Sideways (horizontal slits): nothing to close.
+
+          Recommendation: it's a tie, with nothing to close either way.
+
+          """,
+      }
+  })
+}
+
 test "the unit labels the lengths, and doesn't convert them" with scenarios {
   with_tool(() => {
     expect run_command("{sizes} --unit inch flag.txt").stdout == flag_report.replace(" mm", " in")
