@@ -166,6 +166,28 @@ test "a format that's given overrides the guess" {
   expect numbered("rgb(1,2,3)\t\trgb(3,2,1)", :words) == "01"
 }
 
+test "each design that README.md says is misread is read correctly with its format" {
+  (text, format, guessed, drawn) = each(
+    ("rgb(1,2,3) rgb(4,5,6)", Format.words, "01234", "01"),
+    ("R,R", Format.letters, "00", "010"),
+    ("RRB BRR", Format.letters, "01", "001100"),
+    ("red red\tblue", Format.words, "01", "001"),
+    ("RR\tB", Format.letters, "01", "001"),
+    ("red\ntan", Format.csv, "012/345", "0/1"),
+    ("dark red\ndark tan", Format.csv, "01/02", "0/1"),
+    ("255,0,0\n0,0,255", Format.tabs, "011/110", "0/1"),
+  )
+
+  expect numbered(text) == guessed
+  expect numbered(text, format) == drawn
+}
+
+test "so is one with a tab after every row" {
+  (text, format) = each(("ab\t\nba\t", Format.letters), ("a b\t\nb a\t", Format.words))
+  expect read(text) fails :empty_cell(1, 2)
+  expect numbered(text, format) == "01/10"
+}
+
 test "a format can name a spreadsheet's separator" {
   text = "a,a,a;b\tb;a,a,a"
   expect numbered(text, :commas) == "00100"
