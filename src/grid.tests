@@ -134,6 +134,12 @@ test "a sheet of tabs with one name on each row isn't taken for letters or words
   ) fails :unclear_separator(:commas, :tabs)
 }
 
+test "a sheet of tabs with names in its last column alone is refused, unless it may be indented" {
+  expect read("\t\tred\n\t\ttan") fails :leading_space(1)
+  expect numbered("\t255,0,0") == "011"
+  expect read("\t255,0,0", :tabs) fails :empty_cell(1, 1)
+}
+
 test "a design may be indented with tabs if it's a spreadsheet, or its format is named" {
   expect numbered("\ta,b\n\tb,a") == "01/10"
   (text, format) = each(("\tab\n\t\n\tba", Format.letters), ("\ta b\n\tb a", Format.words))
@@ -269,14 +275,21 @@ test "a sheet is refused whichever of its cells are empty, even if its format is
 
   // Each row keeps one cell in so many, which for the widest spacing is just one.
   spacing = each(2, 3, sketch.column_count)
-  var cells = sketch.written_cells()
+  var cells = sketch.written_cells(), is_only_indented = sketch.notation == :tabs
   for row, edit names in cells {
     kept = Int(sketch.cells[row][0].pick) % min(spacing, names.size)
     for column, edit name in names {
       if column % spacing != kept { name = "" }
     }
+
+    if kept != names.size - 1 { is_only_indented = false }
   }
 
+  // Names such as 255,0,0 in the last column alone can't be told from an indented spreadsheet.
+  last_names = cells.map(names => names[names.size - 1])
+  has_marks =
+    last_names.all(name => not name.starts_with("\"") and (name.has(',') or name.has(';')))
+  if is_only_indented and has_marks { return }
   expect read(sketch.text_of(cells)) fails _
 }
 
