@@ -1,15 +1,12 @@
 # Notes
 
 ## Open questions about the spec
-- **Should a joiner or a tag between a letter and its accent be ignored?** Other unseen characters
-  are, but U+200D and U+E0020 to U+E007F are kept anywhere inside what's seen as one character. So
-  `e`, U+200D and U+0301 isn't the same color as U+00E9, and they get a slit. We've left that, since
-  ignoring them would change reports that are given today, and some scripts spell with a joiner.
+None.
 
 ## Rules that must always hold
-1. Every slit that's longer than my limit is listed, once, so no long opening surprises me.
-2. Whatever is listed is a real slit that's longer than my limit. It runs for as long as the cells
-   on its two sides differ, whatever their colors, and it's never on an outer edge.
+1. The report lists every slit that's longer than my limit, once, so no long opening surprises me.
+2. Whatever it lists is a real slit that's longer than my limit. It runs for as long as the cells on
+   its two sides differ, whatever their colors, and it's never on an outer edge.
 3. Upright slits are measured by the cell's height, and sideways slits by its width, with no
    rounding.
 4. I'm told to weave in the direction with less slit length to close, and that it's a tie only when
@@ -19,6 +16,10 @@
    where the names are the same.
 7. If I name no format, a design of letters or words with a line that begins with a space or a tab
    never gets a report.
+8. Once I've made a loom sheet's joins, no opening is longer than my limit, and no fewer joins would
+   do.
+9. Each join is listed once, and lies on a slit that the report lists for that direction.
+10. I get a loom sheet only with `--loom`. Rules 5 to 7 hold for a sheet as they do for a report.
 
 ## Other rules
 - A slit that's longer than the limit counts in full, and one of exactly the limit stays open.
@@ -41,7 +42,18 @@
 - Characters that can't be seen are ignored, such as a byte-order mark, a zero-width space or a
   variation selector. So an emoji's text and picture styles are one color. A joiner or a tag inside
   a character is kept, as in a joined emoji or a flag.
+- A joiner (U+200D) or a tag (U+E0020 to U+E007F) between a letter and its accent is kept too. So
+  `e`, U+200D and U+0301 isn't the same color as U+00E9, and they get a slit.
 - A control character, other than a tab or a line break, is refused.
 - A cell's width and height have to be more than 0. The limit may be 0, which lists every slit.
 - A length with more than six decimal places is refused, and never rounded.
 - If neither direction has anything to close, that's a tie.
+- A slit's joins are spread evenly: the stretches below, between and above them differ by one row at
+  most, and the longer ones are lower on the loom. A stretch may have no rows.
+- `--from-back` swaps left and right on the sheet, and moves no join in the cloth.
+- `--loom best` follows the report's recommendation even if that needs more joins, and is upright on
+  a tie.
+- A sheet names colors as they're compared: with no quotes, padding or ignored characters. A tab
+  inside a name is printed as a tab.
+- A sheet's count of slits is of those that get a join. Its longest opening is of all slits, and is
+  0 if there's none.
