@@ -39,10 +39,15 @@ test "a character that can't be seen is neither a cell nor a difference in color
 }
 
 test "nor does it part a letter from its accent" {
-  // A joiner or a tag does, which is an open question in NOTES.md.
   unseen = each(Unseen.all.filter(kind => kind is not :joiner | :tag))
   expect numbered("\u{e9}e{unseen.text}\u{301}e") == "001"
   expect numbered(["caf\u{e9}", "cafe{unseen.text}\u{301}", "cafe"].join(each(" ", ","))) == "001"
+}
+
+test "but a joiner or a tag does, since it's inside the character" {
+  unseen = each(Unseen.joiner, Unseen.tag)
+  expect numbered("\u{e9}e{unseen.text}\u{301}e") == "012"
+  expect numbered(["caf\u{e9}", "cafe{unseen.text}\u{301}", "cafe"].join(each(" ", ","))) == "012"
 }
 
 test "an emoji keeps the unseen characters that make it what it is" {
