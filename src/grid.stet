@@ -1,8 +1,8 @@
 // Reads a design from its text, which has one line for each row of cells.
 import csv
 import unicode
-import ./design { Color, Design }
-import ./palette { Palette }
+import ./design { Design }
+import ./palette { Color, Palette }
 import ./plain_text { normalized }
 import ./separators
 
@@ -155,7 +155,7 @@ fn read_lines(lines: [Str], layout: Layout) -> Design {
   }
 
   if rows.is_empty() { fail Problem.no_cells }
-  Design { rows }
+  Design { rows, palette }
 }
 
 fn choose_layout(lines: [Str], format: Format?) -> Layout {

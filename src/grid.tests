@@ -82,6 +82,18 @@ test "colors can come from a spreadsheet" {
   expect numbered("\"red, dark\",blue\n\"blue\",red") == "01/12"
 }
 
+fn names(text: Str) -> List<Text> {
+  design = read(text)
+  design.rows.flat_map(row => row.map(color => Text(design.palette.name_of(color))))
+}
+
+test "a color keeps its name, as it's compared" {
+  expect names("RB\nGR") == ["R", "B", "G", "R"]
+  expect names("red  tan\ntan cafe\u{301}") == ["red", "tan", "tan", "caf\u{e9}"]
+  expect names(" dark red ,\"tan, \"\"pale\"\"\",r\u{200b}ed")
+    == ["dark red", "tan, \"pale\"", "red"]
+}
+
 test "a tab on either side of a comma or a semicolon is only padding" {
   divider = "{each("", "\t", "\t ")}{each(",", ";")}{each("", "\t", " \t")}"
   expect numbered("red{divider}blue\nblue{divider}red", each(none, some(Format.csv))) == "01/10"

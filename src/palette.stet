@@ -1,5 +1,7 @@
 // Gives each color's name a number.
-import ./design { Color }
+
+// Colors are numbered, so that two cells are quick to compare.
+pub type Color = distinct Int
 
 pub type Palette { colors: Map<Text, Color> }
   // So the next number is always free.
@@ -23,6 +25,9 @@ pub fn Palette.colors_named(edit self, names: [Text]) -> List<Color> {
 
   names.map(name => @color_named(name))
 }
+
+// Colors are numbered in the order that they were added, which the map keeps.
+pub fn Palette.name_of(self, color: Color) -> Str { @colors.key_at(Int(color)) }
 
 fn Palette.color_named(edit self, name: Str) -> Color {
   unused = Color(@colors.size)
