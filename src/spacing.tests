@@ -1,0 +1,43 @@
+test "if 3 rows may stay open, a slit of 12 is joined in its 4th, 7th and 10th" {
+  expect joined_rows(12, may_stay_open: 3) == [3, 6, 9]
+  expect longest_stretch(12, may_stay_open: 3) == 3
+}
+
+test "a slit that may stay open gets no join" {
+  may_stay_open = each(5, 6, Int.max_value())
+  expect joined_rows(5, may_stay_open).is_empty()
+  expect longest_stretch(5, may_stay_open) == 5
+}
+
+test "if one row is too long, every row is joined" {
+  expect joined_rows(3, may_stay_open: 0) == [0, 1, 2]
+  expect longest_stretch(3, may_stay_open: 0) == 0
+}
+
+test "a stretch may have no rows" { expect joined_rows(4, may_stay_open: 1) == [1, 3] }
+
+fn stretches(length: Size, joined: [Size]) -> List<Int> {
+  var sizes: List<Int> = [0]
+  for row in 0..length {
+    if joined.has(row) { sizes.push(0) } else { sizes[sizes.size - 1] += 1 }
+  }
+
+  sizes
+}
+
+test "of all the ways to join a slit, it's the one with the fewest joins, evenly spread" {
+  length = each(1..=10)
+  may_stay_open = each(0..=10)
+  rows = List.filled_by(length, row => Size(row))
+  ways = List
+    .filled_by(1 << length, bits => rows.filter(row => ((bits >> row) & 1) == 1))
+    .filter(way => stretches(length, way).all(size => size <= may_stay_open))
+  fewest = ways.map(way => way.size).min() else panic("joining every row always does")
+  best = ways.filter(way => {
+    sizes = stretches(length, way)
+    way.size == fewest and sizes.reversed().is_sorted() and sizes[0] - sizes[fewest] <= 1
+  })
+
+  expect best == [joined_rows(length, may_stay_open)]
+  expect longest_stretch(length, may_stay_open) == stretches(length, best[0])[0]
+}
