@@ -1,0 +1,38 @@
+import ./grid
+
+// Cells are 3 wide and 2 high.
+fn placed(text: Str, direction: Direction, max_slit: lengths.Limit) -> Joining {
+  place(grid.read(text), direction, Measurements { cell_width: 3, cell_height: 2, max_slit })
+}
+
+// Each join is given as (boundary, at).
+fn Joining.places(self) -> List<(Int, Int)> {
+  @joins.map(join => (Int(join.boundary), Int(join.at)))
+}
+
+test "the longer stretches are toward the design's bottom upright, and its left sideways" {
+  expect placed("AA\nAB\nAB\nAB\nAB", :upright, max_slit: 6).places() == [(1, 2)]
+  expect placed("AAAAA\nABBBB", :sideways, max_slit: 9).places() == [(1, 3)]
+}
+
+test "a row on the loom is a cell's height upright, and its width sideways" {
+  expect placed("AB\nBA", :upright, max_slit: 2).places() == [(1, 0)]
+  expect placed("AB\nBA", :sideways, max_slit: 2).places() == [(1, 0), (1, 1)]
+}
+
+test "a slit of exactly the limit gets no join, and one that's a millionth longer does" {
+  expect placed("AB\nAB\nAB", :upright, max_slit: 6).places().is_empty()
+  expect placed("AB\nAB\nAB", :upright, max_slit: 5.999999).places() == [(1, 1)]
+}
+
+test "a slit that's too short to join isn't counted, but may be the longest opening" {
+  joining = placed("ABC\nABC\nABB", :upright, max_slit: 4)
+  expect joining.places() == [(1, 1)]
+  expect joining.slit_count == 1
+  expect lengths.text(joining.longest_opening) == "4"
+}
+
+test "nothing is left open if there's no slit, or if every row is joined" {
+  expect placed("AA\nBB", :upright, max_slit: 5).longest_opening == 0
+  expect placed("AB\nAB", :upright, max_slit: 1).longest_opening == 0
+}
