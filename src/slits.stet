@@ -130,14 +130,14 @@ fn sides_differ(design: Design, direction: Direction, boundary: Size, at: Size) 
   }
 }
 
-fn cells_along_warp(design: Design, direction: Direction) -> Size {
+pub fn cells_along_warp(design: Design, direction: Direction) -> Size {
   match direction {
     :upright => design.row_count()
     :sideways => design.column_count()
   }
 }
 
-fn cells_across_warp(design: Design, direction: Direction) -> Size {
+pub fn cells_across_warp(design: Design, direction: Direction) -> Size {
   match direction {
     :upright => design.column_count()
     :sideways => design.row_count()
