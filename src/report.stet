@@ -22,18 +22,22 @@ pub fn text(design: Design, sizes: Measurements, unit: Unit) -> Text {
   ].join("\n")
 }
 
-// Says how the design was read, so that a misreading is easy to see.
 fn summary(design: Design, sizes: Measurements, unit: Unit) -> Text {
-  columns = design.column_count().with_noun("column")
-  rows = design.row_count().with_noun("row")
-  width = unit.show(lengths.of_cells(design.column_count(), sizes.cell_width))
-  height = unit.show(lengths.of_cells(design.row_count(), sizes.cell_height))
   """
-    Design: {columns} by {rows}, {width} wide and {height} high.
+    {dimensions(design, sizes, unit)}
     Slits longer than {unit.show(sizes.max_slit.units)} need closing.
     Positions count from the top left of the design as it's drawn.
 
     """
+}
+
+// Says how the design was read, so that a misreading is easy to see.
+pub fn dimensions(design: Design, sizes: Measurements, unit: Unit) -> Text {
+  columns = design.column_count().with_noun("column")
+  rows = design.row_count().with_noun("row")
+  width = unit.show(lengths.of_cells(design.column_count(), sizes.cell_width))
+  height = unit.show(lengths.of_cells(design.row_count(), sizes.cell_height))
+  "Design: {columns} by {rows}, {width} wide and {height} high."
 }
 
 fn section(work: Work, direction: Direction, sizes: Measurements, unit: Unit) -> Text {
@@ -75,4 +79,4 @@ fn recommendation(planned: Plan, unit: Unit) -> Text {
   "Recommendation: {verdict}.\n"
 }
 
-fn Unit.show(self, length: Millionths) -> Text { "{lengths.text(length)} {@symbol}" }
+pub fn Unit.show(self, length: Millionths) -> Text { "{lengths.text(length)} {@symbol}" }

@@ -4,6 +4,10 @@ import ./design { Design }
 // The warp runs up and down the design when it's woven upright, and across it when sideways.
 pub type Direction = upright | sideways
 
+pub fn Direction.other(self) -> Direction {
+  if self == :upright { :sideways } else { :upright }
+}
+
 // Boundary n lies between columns n - 1 and n when weaving upright, and between those rows when
 // weaving sideways. The slit runs beside the cells from `start` up to, but not including, `end`.
 // All of these count from 0.

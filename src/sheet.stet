@@ -1,0 +1,77 @@
+// Words a loom sheet for the weaver, who counts rows and columns from 1.
+import unicode
+import ./design { Design }
+import ./joins { Joining }
+import ./lengths
+import ./loom { Choice, Setup, Side, Step }
+import ./plan { Measurements }
+import ./report { Unit }
+import ./slits
+
+pub fn text(design: Design, sizes: Measurements, unit: Unit, choice: Choice, side: Side) -> Text {
+  setup = Setup { direction: loom.choose_direction(choice, design, sizes), side }
+  joining = joins.place(design, setup.direction, sizes)
+  other = setup.direction.other()
+  other_count = joins.place(design, other, sizes).joins.size
+  """
+    {report.dimensions(design, sizes, unit)}
+    {setting_up(design, setup)}
+
+    {join_list(design, joining, setup, sizes, unit)}
+    The longest opening left is {unit.show(joining.longest_opening)}.
+    Woven {other.name}, it would need {other_count.with_noun("join")}.
+
+    """
+}
+
+fn setting_up(design: Design, setup: Setup) -> Text {
+  columns = slits.cells_across_warp(design, setup.direction).with_noun("column")
+  rows = slits.cells_along_warp(design, setup.direction).with_noun("row")
+  (first_edge, left_edge) = match (setup.direction, setup.side) {
+    (:upright, :front) => ("bottom", "left")
+    (:upright, :back) => ("bottom", "right")
+    (:sideways, :front) => ("left", "top")
+    (:sideways, :back) => ("left", "bottom")
+  }
+
+  """
+    Weave {setup.direction.name}, from the {setup.side.name}: {columns} by {rows} on the loom.
+    Start at the design's {first_edge} edge, with its {left_edge} edge on your left.
+    """
+}
+
+fn join_list(
+  design: Design,
+  joining: Joining,
+  setup: Setup,
+  sizes: Measurements,
+  unit: Unit,
+) -> Text {
+  if joining.joins.is_empty() { return "No joins are needed.\n" }
+
+  steps = setup.steps(design, joining.joins)
+  var rows: List<List<Text>> = [["Row", "Between columns", "From left", "From bottom"]]
+  for step in steps { rows.push(place_row(step, setup, sizes, unit)) }
+  places = unicode.format_table(rows, [:left, :left, :right, :right])
+
+  // The colors are added afterward, since format_table would replace a tab inside a name.
+  lines = places.lines()
+  var list = "{steps.size.with_noun("join")} in {joining.slit_count.with_noun("slit")}.\n"
+  list.add("{lines[0]}  Colors\n")
+  for index, step in steps {
+    (left, right) = (design.palette.name_of(step.left), design.palette.name_of(step.right))
+    list.add("{lines[index + 1]}  {left} and {right}\n")
+  }
+
+  list
+}
+
+// The distance from the bottom leads to the lower edge of the join's row.
+fn place_row(step: Step, setup: Setup, sizes: Measurements, unit: Unit) -> List<Text> {
+  [
+    "{step.row + 1}",
+    "{step.boundary} and {step.boundary + 1}",
+    unit.show(lengths.of_cells(step.boundary, sizes.along_warp(setup.direction.other()))),
+    unit.show(lengths.of_cells(step.row, sizes.along_warp(setup.direction))),
+  ]
+}
