@@ -3,8 +3,10 @@ import io
 import system
 import ./grid
 import ./lengths { CellSize, Limit }
+import ./loom
 import ./plan { Measurements }
 import ./report { Unit }
+import ./sheet
 
 // Lists a tapestry design's long slits, and compares weaving it upright with weaving it sideways.
 // The design has a line for each row and a color for each cell: RRB, red red blue or red,red,blue.
@@ -15,7 +17,9 @@ data Options {
   max_slit: Limit,          // the longest slit that you'll leave open
   unit: Unit = :mm,         // the unit of all three lengths
   format: grid.Format?,     // how a row is divided into cells, which is otherwise guessed
-}
+  loom: loom.Choice?,       // print a sheet of where to join, for this direction, and no report
+  from_back: Bool,          // write the loom sheet for facing the back of the cloth
+} where loom is not none or not from_back, "--from-back needs --loom"
 
 Options is cli.Cli {
   design as "FILE",
@@ -23,7 +27,8 @@ Options is cli.Cli {
   cell_height as "--cell-height LENGTH",
   max_slit as "--max-slit LENGTH",
   unit as "--unit",
-  format as "--format"
+  format as "--format",
+  loom as "--loom DIRECTION"
 }
 
 fn main() -> u8 {
@@ -32,24 +37,27 @@ fn main() -> u8 {
 }
 
 fn run(options: Options) -> u8 {
-  // Success means that it printed the report for this input and these options, and nothing else.
+  // Success means that it printed the sheet or the report for this input and these options, and
+  // nothing else.
   claim if result == 0 {
     any io.Reader.read_all(_, _) returned input {
+      given = Measurements {
+        cell_width: options.cell_width,
+        cell_height: options.cell_height,
+        max_slit: options.max_slit,
+      }
+
+      faced: loom.Side = if options.from_back { :back } else { :front }
       grid.read(input, options.format) returns written
-        and io.printed()
-          == report.text(
-            written,
-            Measurements {
-              cell_width: options.cell_width,
-              cell_height: options.cell_height,
-              max_slit: options.max_slit,
-            },
-            options.unit,
-          ).bytes
+        and if options.loom is some(asked) {
+          io.printed() == sheet.text(written, given, options.unit, asked, faced).bytes
+        } else {
+          io.printed() == report.text(written, given, options.unit).bytes
+        }
     }
   }
 
-  // A design that's read gets its report, unless that can't be written. Any other gets none.
+  // A design that's read gets its output, unless that can't be written. Any other gets none.
   claim every io.Reader.read_all(_, _) returned input {
     if grid.read(input, options.format) succeeds { result is 0 | 3 } else { result == 1 }
   }
@@ -75,7 +83,13 @@ fn run(options: Options) -> u8 {
     max_slit: options.max_slit,
   }
 
-  io.with_stdout(add => add(report.text(design, sizes, options.unit))) catch e {
+  output = if options.loom is some(choice) {
+    sheet.text(design, sizes, options.unit, choice, if options.from_back { :back } else { :front })
+  } else {
+    report.text(design, sizes, options.unit)
+  }
+
+  io.with_stdout(add => add(output)) catch e {
     return io.report(3, "slits: the report is incomplete: {e}")
   }
 
