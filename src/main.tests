@@ -442,13 +442,14 @@ table UnitChoice | option: Str    | symbol: Str {
   inch           | " --unit inch" | "in"
 }
 
-test "the whole report matches a plain model" (
+// Returns the model's loom, and the options that say the same.
+fn generated_options(
   sketch: Sketch,
   width: Length,
   height: Length,
   limit: MaxSlit,
   unit: UnitChoice,
-) with scenarios {
+) -> (Loom, Text) {
   loom = Loom {
     width: width.millionths(),
     height: height.millionths(),
@@ -459,9 +460,37 @@ test "the whole report matches a plain model" (
   var command = "--cell-width {decimal_text(loom.width)} --cell-height {decimal_text(loom.height)}"
   command.add(" --max-slit {decimal_text(loom.limit)}{unit.option}")
   if sketch.format_name() is some(name) { command.add(" --format {name}") }
+  (loom, command)
+}
 
+test "the whole report matches a plain model" (
+  sketch: Sketch,
+  width: Length,
+  height: Length,
+  limit: MaxSlit,
+  unit: UnitChoice,
+) with scenarios {
+  (loom, command) = generated_options(sketch, width, height, limit, unit)
   with_tool(() => {
     expect run_command(command, input: sketch.text())
       == CommandResult { stdout: model.report(sketch.yarns(), loom) }
+  })
+}
+
+test "so does the whole loom sheet, in each direction and from each side" (
+  sketch: Sketch,
+  width: Length,
+  height: Length,
+  limit: MaxSlit,
+  unit: UnitChoice,
+) with scenarios {
+  (loom, command) = generated_options(sketch, width, height, limit, unit)
+  with_tool(() => {
+    for direction in ["upright", "sideways", "best"] {
+      for (option, from_back) in [("", false), (" --from-back", true)] {
+        expect run_command("{command} --loom {direction}{option}", input: sketch.text())
+          == CommandResult { stdout: model.sheet(sketch, loom, direction, from_back) }
+      }
+    }
   })
 }

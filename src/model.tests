@@ -1,6 +1,6 @@
-// A plain model of the report, written from the spec's words and the README's example. It calls
-// none of the program's code, and tries every stretch of every boundary.
-import ./sketches { Yarn }
+// A plain model of the report and the loom sheet, written from the owner's words and the README's
+// examples. It calls none of the program's code, and tries every stretch of every boundary.
+import ./sketches { Sketch, Yarn }
 
 // Lengths are in millionths of the unit.
 pub data Loom { width: i128, height: i128, limit: i128, symbol: Text }
@@ -20,15 +20,25 @@ fn counted(count: Int, noun: Str) -> Text {
   if count == 1 { "1 {noun}" } else { "{count} {noun}s" }
 }
 
-pub fn report(rows: [List<Yarn>], loom: Loom) -> Text {
-  columns = List.filled_by(rows[0].size, column => rows.map(row => row[column]))
-  (upright_lines, upright) = section(columns, true, loom)
-  (sideways_lines, sideways) = section(rows, false, loom)
-  size = "{counted(columns.size, "column")} by {counted(rows.size, "row")}"
-  width = loom.show(loom.width * columns.size)
+fn columns_of(rows: [List<Yarn>]) -> List<List<Yarn>> {
+  List.filled_by(rows[0].size, column => rows.map(row => row[column]))
+}
+
+fn size_of(rows: [List<Yarn>]) -> Text {
+  "{counted(rows[0].size, "column")} by {counted(rows.size, "row")}"
+}
+
+fn first_line(rows: [List<Yarn>], loom: Loom) -> Text {
+  width = loom.show(loom.width * rows[0].size)
   height = loom.show(loom.height * rows.size)
+  "Design: {size_of(rows)}, {width} wide and {height} high."
+}
+
+pub fn report(rows: [List<Yarn>], loom: Loom) -> Text {
+  (upright_lines, upright) = section(columns_of(rows), true, loom)
+  (sideways_lines, sideways) = section(rows, false, loom)
   """
-    Design: {size}, {width} wide and {height} high.
+    {first_line(rows, loom)}
     Slits longer than {loom.show(loom.limit)} need closing.
     Positions count from the top left of the design as it's drawn.
 
@@ -102,7 +112,7 @@ fn lined_up(rows: [List<Text>]) -> List<Text> {
 
   rows.map(
     row => List
-      .filled_by(5, at => if at < 2 {
+      .filled_by(row.size, at => if at < 2 {
         row[at].pad_end(widths[at])
       } else {
         row[at].pad_start(widths[at])
@@ -122,4 +132,100 @@ fn advice(upright: i128, sideways: i128, loom: Loom) -> Text {
 
   if upright == 0 { return "it's a tie, with nothing to close either way" }
   "it's a tie, with {loom.show(upright)} to close either way"
+}
+
+// The design as the weaver faces it, with its rows in the order that they're woven.
+data Cloth { rows: List<List<Yarn>>, cell_width: i128, cell_height: i128 }
+
+fn on_the_loom(rows: [List<Yarn>], is_upright: Bool, from_back: Bool, loom: Loom) -> Cloth {
+  var cloth = if is_upright {
+    Cloth { rows: rows.reversed(), cell_width: loom.width, cell_height: loom.height }
+  } else {
+    Cloth { rows: columns_of(rows), cell_width: loom.height, cell_height: loom.width }
+  }
+
+  if from_back {
+    for edit row in cloth.rows { row.reverse() }
+  }
+
+  cloth
+}
+
+// Tries more and more joins, and deals out the other rows to the stretches, from the lowest up.
+fn stretches(length: Int, cell: i128, limit: i128) -> List<Int> {
+  for join_count in 0..=length {
+    var dealt = List.filled(join_count + 1, 0)
+    for row in 0..length - join_count { dealt[row % (join_count + 1)] += 1 }
+    if dealt.all(rows => cell * rows <= limit) { return dealt }
+  }
+
+  panic("joining every row leaves nothing open")
+}
+
+// Each join is (row, column to its left), counting from 1.
+data Joined { joins: List<(Int, Int)> = [], slit_count: Int = 0, longest: i128 = 0 }
+
+fn Cloth.joined(self, limit: i128) -> Joined {
+  var joined = Joined {}
+  for (column, first, last) in long_slits(columns_of(@rows), @cell_height, 0) {
+    open = stretches(last - first + 1, @cell_height, limit)
+    if open.size > 1 { joined.slit_count += 1 }
+    var row = first
+    for rows in open {
+      joined.longest = max(joined.longest, @cell_height * rows)
+      row += rows
+      if row <= last { joined.joins.push((row, column)) }
+      row += 1
+    }
+  }
+
+  joined.joins.sort()
+  joined
+}
+
+fn join_lines(cloth: Cloth, joined: Joined, sketch: Sketch, loom: Loom) -> List<Text> {
+  if joined.joins.is_empty() { return ["No joins are needed."] }
+  var places: List<List<Text>> = [["Row", "Between columns", "From left", "From bottom"]]
+  var colors: List<Text> = ["Colors"]
+  for (row, column) in joined.joins {
+    left = loom.show(cloth.cell_width * column)
+    bottom = loom.show(cloth.cell_height * (row - 1))
+    places.push(["{row}", "{column} and {column + 1}", left, bottom])
+    yarns = cloth.rows[row - 1]
+    colors.push("{sketch.name_of(yarns[column - 1])} and {sketch.name_of(yarns[column])}")
+  }
+
+  var lines: List<Text> = [
+    "{counted(joined.joins.size, "join")} in {counted(joined.slit_count, "slit")}.",
+  ]
+  for at, line in lined_up(places) { lines.push("{line}  {colors[at]}") }
+  lines
+}
+
+// The direction is the word that follows --loom.
+pub fn sheet(sketch: Sketch, loom: Loom, direction: Str, from_back: Bool) -> Text {
+  rows = sketch.yarns()
+  is_upright = direction == "upright"
+    or (direction == "best" and not report(rows, loom).contains("Recommendation: weave sideways"))
+  (this_way, other_way, start, left) = if is_upright {
+    ("upright", "sideways", "bottom", if from_back { "right" } else { "left" })
+  } else {
+    ("sideways", "upright", "left", if from_back { "bottom" } else { "top" })
+  }
+
+  side = if from_back { "back" } else { "front" }
+  cloth = on_the_loom(rows, is_upright, from_back, loom)
+  joined = cloth.joined(loom.limit)
+  other = on_the_loom(rows, not is_upright, from_back, loom).joined(loom.limit)
+  """
+    {first_line(rows, loom)}
+    Weave {this_way}, from the {side}: {size_of(cloth.rows)} on the loom.
+    Start at the design's {start} edge, with its {left} edge on your left.
+
+    {join_lines(cloth, joined, sketch, loom).join("\n")}
+
+    The longest opening left is {loom.show(joined.longest)}.
+    Woven {other_way}, it would need {counted(other.joins.size, "join")}.
+
+    """
 }

@@ -83,6 +83,14 @@ fn Sketch.yarn_at(self, row: Int, column: Int) -> Yarn {
   Yarn.all[(Int(@first_color) + Int(@cells[row][column].pick) % @color_count) % Yarn.all.size]
 }
 
+pub fn Sketch.name_of(self, yarn: Yarn) -> Text {
+  match @notation {
+    :letters => Text(yarn.letter)
+    :words => Text(yarn.word)
+    :commas | :semicolons | :tabs => Text(yarn.phrase)
+  }
+}
+
 // Returns the value for --format, or none if it's left to be guessed. One column of names can't be.
 pub fn Sketch.format_name(self) -> Str? {
   if not @stray_separators().is_empty() { return @notation.name }
@@ -118,13 +126,7 @@ pub fn Sketch.written_cells(self) -> List<List<Text>> {
 
 fn Sketch.written_cell(self, row: Int, column: Int) -> Text {
   cell = @cells[row][column]
-  yarn = @yarn_at(row, column)
-  var name = match @notation {
-    :letters => Text(yarn.letter)
-    :words => Text(yarn.word)
-    :commas | :semicolons | :tabs => Text(yarn.phrase)
-  }
-
+  var name = @name_of(@yarn_at(row, column))
   if cell.is_decomposed { name = name.replace("\u{e9}", "e\u{301}") }
 
   // A joiner between two emoji does show, since it makes them one.
