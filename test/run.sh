@@ -20,6 +20,15 @@ expect_line 'Upright (vertical slits): 999 slits to close, 1998000 mm in all.'
 expect_line 'Sideways (horizontal slits): 999 slits to close, 2997000 mm in all.'
 expect_line 'Recommendation: weave upright, which has 999000 mm less to close.'
 
+# With a limit of 0, its loom sheet joins every row of every slit.
+"$PROGRAM" --cell-width 3 --cell-height 2 --max-slit 0 --loom sideways --from-back \
+  checkerboard > report
+expect_line '999,000 joins in 999 slits.'
+expect_line '1     1 and 2               2 mm         0 mm  B and A'
+expect_line '1000  999 and 1000       1998 mm      2997 mm  A and B'
+expect_line 'Woven upright, it would need 999,000 joins.'
+[ "$(wc -l < report)" -eq 999009 ] || { echo "the sheet hasn't a line for each join"; exit 1; }
+
 # A spreadsheet of a million cells, in which each column has its own color, and each color a name
 # that differs from the others only at its end.
 awk 'BEGIN {
