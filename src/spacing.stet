@@ -1,6 +1,14 @@
 // Spaces the joins along one slit. Everything here is counted in rows on the loom, from 0 at the
 // slit's lower end. A stretch is the rows that stay open below, between or above the joins.
 
+// The length of the stretch that has `below` joins below it.
+pub spec fn stretch(joined: [Size], length: Int, below: Int) -> Int {
+  if not 0 <= below <= joined.size { return 0 }
+  start = if below == 0 { 0 } else { joined[below - 1] + 1 }
+  end = if below == joined.size { length } else { joined[below] }
+  end - start
+}
+
 // Returns the fewest joins that leave no stretch longer than `may_stay_open`.
 pub fn join_count(length: Size, may_stay_open: Int) -> Size {
   require may_stay_open >= 0
@@ -12,6 +20,20 @@ pub fn join_count(length: Size, may_stay_open: Int) -> Size {
 // stretches go to the lower ones.
 pub fn joined_rows(length: Size, may_stay_open: Int) -> List<Size> {
   require may_stay_open >= 0
+  claim result.size == length / (may_stay_open + 1)
+  claim every row in result { row < length }
+  claim every j in 0..result.size { every i in 0..j { result[i] < result[j] } }
+  claim every below in 0..=result.size { 0 <= stretch(result, length, below) <= may_stay_open }
+  claim every upper in 0..=result.size {
+    every lower in 0..upper {
+      0 <= stretch(result, length, lower) - stretch(result, length, upper) <= 1
+    }
+  }
+
+  // Any run of rows that's too long has a join in it.
+  claim every first in 0..length - may_stay_open {
+    any row in result { first <= row <= first + may_stay_open }
+  }
 
   count = join_count(length, may_stay_open)
   shortest = (length - count) / (count + 1)
@@ -21,6 +43,7 @@ pub fn joined_rows(length: Size, may_stay_open: Int) -> List<Size> {
 
 pub fn longest_stretch(length: Size, may_stay_open: Int) -> Size {
   require may_stay_open >= 0
+  claim result == stretch(joined_rows(length, may_stay_open), length, 0)
 
   count = join_count(length, may_stay_open)
   (length - count).ceil_div(count + 1)
