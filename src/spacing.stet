@@ -22,7 +22,10 @@ pub fn joined_rows(length: Size, may_stay_open: Int) -> List<Size> {
   require may_stay_open >= 0
   claim result.size == length / (may_stay_open + 1)
   claim every row in result { row < length }
-  claim every j in 0..result.size { every i in 0..j { result[i] < result[j] } }
+  claim every j in 0..result.size {
+    every i in 0..j { result[i] < result[j] }
+  }
+
   claim every below in 0..=result.size { 0 <= stretch(result, length, below) <= may_stay_open }
   claim every upper in 0..=result.size {
     every lower in 0..upper {
