@@ -32,6 +32,8 @@ pub spec fn is_enough(
 
 pub fn place(design: Design, direction: Direction, sizes: Measurements) -> Joining {
   claim is_enough(result.joins, design, direction, sizes)
+  claim result.joins.size == slits.find(design, direction)
+    .sum(slit => least_for(slit, sizes.max_slit.units / sizes.along_warp(direction).units))
   claim result.joins.all_distinct(join => join)
   claim every join in result.joins {
     any slit: Slit {
@@ -44,6 +46,7 @@ pub fn place(design: Design, direction: Direction, sizes: Measurements) -> Joini
   var joins = List<Join>(), slit_count: Size = 0, longest: Size = 0
   found = slits.find(design, direction)
   for index, slit in found {
+    invariant joins.size == found[..index].sum(done => least_for(done, may_stay_open))
     invariant joins.all_distinct(join => join)
     invariant every join in joins {
       any done in found[..index] { done.cell_count() > may_stay_open and lies_on(join, done) }
@@ -69,6 +72,73 @@ pub fn place(design: Design, direction: Direction, sizes: Measurements) -> Joini
   }
 
   Joining { joins, slit_count, longest_opening: lengths.of_cells(longest, row_height) }
+}
+
+// Joins in any other places, however unevenly spread, are at least as many if they're enough.
+pub proof fn no_fewer_would_do(
+  design: Design,
+  direction: Direction,
+  sizes: Measurements,
+  others: [Join],
+) {
+  require is_enough(others, design, direction, sizes)
+  claim place(design, direction, sizes).joins.size <= others.size
+
+  spec may_stay_open = sizes.max_slit.units / sizes.along_warp(direction).units
+  spec found = slits.find(design, direction)
+  prove every slit in found { least_for(slit, may_stay_open) <= count_on(others, slit) } by {
+    prove every gap: Slit {
+      if slits.covers(slit, gap) and gap.cell_count() > may_stay_open {
+        any join in others { lies_on(join, gap) }
+      }
+    } by {
+      prove is_open_along(design, direction, gap)
+      prove true_length(gap, direction, sizes) > sizes.max_slit.units
+    }
+
+    a_slit_needs_its_least(others, slit, may_stay_open)
+  }
+
+  slits_share_no_join(others, found)
+}
+
+// How many separate parts of the slit have a row too many. Each of them needs a join of its own.
+spec fn least_for(slit: Slit, may_stay_open: Int) -> Int {
+  (slit.end - slit.start) / (max(may_stay_open, 0) + 1)
+}
+
+spec fn count_on(joins: [Join], slit: Slit) -> Int { joins.count(join => lies_on(join, slit)) }
+
+proof fn a_slit_needs_its_least(joins: [Join], slit: Slit, may_stay_open: Int) {
+  require may_stay_open >= 0, breaks_up(joins, slit, may_stay_open)
+  claim least_for(slit, may_stay_open) <= count_on(joins, slit)
+  decreases slit.end - slit.start
+
+  if slit.cell_count() > may_stay_open {
+    spec first = Slit { ..slit, end: slit.start + may_stay_open + 1 }
+    prove slits.covers(slit, first)
+    prove count_on(joins, first) >= 1
+    if first.end < slit.end {
+      spec rest = Slit { ..slit, start: first.end }
+      a_slit_needs_its_least(joins, rest, may_stay_open)
+      prove count_on(joins, slit) == count_on(joins, first) + count_on(joins, rest)
+      prove least_for(slit, may_stay_open) == 1 + least_for(rest, may_stay_open)
+    }
+  }
+}
+
+proof fn slits_share_no_join(joins: [Join], found: [Slit]) {
+  require slits.in_order(found)
+  claim found.sum(slit => count_on(joins, slit)) <= joins.size
+  decreases joins.size
+
+  if joins.last() is some(last) {
+    spec earlier = joins[..joins.size - 1]
+    slits_share_no_join(earlier, found)
+    prove found.count(slit => lies_on(last, slit)) <= 1
+    prove found.sum(slit => count_on(joins, slit))
+      == found.sum(slit => count_on(earlier, slit)) + found.count(slit => lies_on(last, slit))
+  }
 }
 
 // Every part of the slit that has too many rows has one of these joins in it.
