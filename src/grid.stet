@@ -65,12 +65,12 @@ spec fn written_names(line: Str, layout: Layout) -> [Text] {
 }
 
 // The design has the rows that were written, in order, and a cell for each of their names. Any two
-// cells have the same color just when their names are the same.
+// cells have the same color just when their names are the same, and the palette has those names.
 spec fn is_as_written(design: Design, lines: [Str], layout: Layout) -> Bool {
   written = row_lines(lines, layout)
   design.rows.size == written.size
     and (every row, at in written {
-      design.rows[row].size == written_names(lines[at], layout).size
+      design.palette.gives(written_names(lines[at], layout), design.rows[row])
     })
     and every row, at in written {
       every other_row, other_at in written {

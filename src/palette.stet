@@ -7,6 +7,9 @@ pub type Palette { colors: Map<Text, Color> }
   // So the next number is always free.
   claim every _, color in @colors { Int(color) < @colors.size }
 
+  // A color's number is its name's position in the map.
+  claim every at in 0..@colors.size { Int(@colors.value_at(at)) == at }
+
   // No two names share a number.
   claim every name, color in @colors {
     every other_name, other_color in @colors { (color == other_color) == (name == other_name) }
@@ -26,8 +29,13 @@ pub fn Palette.colors_named(edit self, names: [Text]) -> List<Color> {
   names.map(name => @color_named(name))
 }
 
-// Colors are numbered in the order that they were added, which the map keeps.
-pub fn Palette.name_of(self, color: Color) -> Str { @colors.key_at(Int(color)) }
+pub fn Palette.name_of(self, color: Color) -> Str {
+  claim every name, named in @colors {
+    if named == color { result == name }
+  }
+
+  @colors.key_at(Int(color))
+}
 
 fn Palette.color_named(edit self, name: Str) -> Color {
   unused = Color(@colors.size)
