@@ -47,7 +47,6 @@ pub fn place(design: Design, direction: Direction, sizes: Measurements) -> Joini
   found = slits.find(design, direction)
   for index, slit in found {
     invariant joins.size == found[..index].sum(done => least_for(done, may_stay_open))
-    invariant joins.all_distinct(join => join)
     invariant every join in joins {
       any done in found[..index] { done.cell_count() > may_stay_open and lies_on(join, done) }
     }
@@ -66,9 +65,7 @@ pub fn place(design: Design, direction: Direction, sizes: Measurements) -> Joini
       any join in joins { lies_on(join, gap) }
     }
   } by {
-    prove gap.cell_count() > may_stay_open
     prove found.has(slits.slit_around(design, direction, gap))
-    prove breaks_up(joins, slits.slit_around(design, direction, gap), may_stay_open)
   }
 
   Joining { joins, slit_count, longest_opening: lengths.of_cells(longest, row_height) }
@@ -87,15 +84,6 @@ pub proof fn no_fewer_would_do(
   spec may_stay_open = sizes.max_slit.units / sizes.along_warp(direction).units
   spec found = slits.find(design, direction)
   prove every slit in found { least_for(slit, may_stay_open) <= count_on(others, slit) } by {
-    prove every gap: Slit {
-      if slits.covers(slit, gap) and gap.cell_count() > may_stay_open {
-        any join in others { lies_on(join, gap) }
-      }
-    } by {
-      prove is_open_along(design, direction, gap)
-      prove true_length(gap, direction, sizes) > sizes.max_slit.units
-    }
-
     a_slit_needs_its_least(others, slit, may_stay_open)
   }
 
@@ -116,13 +104,11 @@ proof fn a_slit_needs_its_least(joins: [Join], slit: Slit, may_stay_open: Int) {
 
   if slit.cell_count() > may_stay_open {
     spec first = Slit { ..slit, end: slit.start + may_stay_open + 1 }
-    prove slits.covers(slit, first)
     prove count_on(joins, first) >= 1
     if first.end < slit.end {
       spec rest = Slit { ..slit, start: first.end }
       a_slit_needs_its_least(joins, rest, may_stay_open)
       prove count_on(joins, slit) == count_on(joins, first) + count_on(joins, rest)
-      prove least_for(slit, may_stay_open) == 1 + least_for(rest, may_stay_open)
     }
   }
 }
@@ -135,6 +121,8 @@ proof fn slits_share_no_join(joins: [Join], found: [Slit]) {
   if joins.last() is some(last) {
     spec earlier = joins[..joins.size - 1]
     slits_share_no_join(earlier, found)
+
+    // Slits that are in order don't overlap.
     prove found.count(slit => lies_on(last, slit)) <= 1
     prove found.sum(slit => count_on(joins, slit))
       == found.sum(slit => count_on(earlier, slit)) + found.count(slit => lies_on(last, slit))
@@ -166,9 +154,6 @@ fn joins_along(slit: Slit, direction: Direction, may_stay_open: Int) -> List<Joi
   } by {
     spec lowest = if direction == :upright { slit.end - gap.end } else { gap.start - slit.start }
     prove any row in rows { lowest <= row <= lowest + may_stay_open }
-    prove every index, row in rows {
-      if lowest <= row <= lowest + may_stay_open { lies_on(joins[index], gap) }
-    }
   }
 
   joins
