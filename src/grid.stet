@@ -119,7 +119,16 @@ pub fn read(bytes: [u8], format: Format? = none) -> Design {
   raw = bytes.utf8() else fail Problem.not_text
   text = normalized(raw)
   lines = text.lines()
-  read_lines(lines, choose_layout(lines, format))
+  layout = choose_layout(lines, format)
+
+  // A guess lets a leading space through only if no line is a row, and read_lines refuses that.
+  prove if format is none
+      and not separators.suggests_spreadsheet(lines)
+      and lines.any(begins_with_space) {
+    every line in lines { not is_written_row(line, layout) }
+  }
+
+  read_lines(lines, layout)
 }
 
 fn read_lines(lines: [Str], layout: Layout) -> Design {
