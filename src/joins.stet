@@ -53,10 +53,10 @@ pub fn place(design: Design, direction: Direction, sizes: Measurements) -> Joini
 
     invariant every done in found[..index] { breaks_up(joins, done, may_stay_open) }
 
-    along = joins_along(slit, direction, may_stay_open)
+    (along, stretch) = joins_along(slit, direction, may_stay_open)
     if not along.is_empty() { slit_count += 1 }
     joins.append(along)
-    longest = max(longest, spacing.longest_stretch(slit.cell_count(), may_stay_open))
+    longest = max(longest, stretch)
   }
 
   prove every gap: Slit {
@@ -138,12 +138,13 @@ spec fn breaks_up(joins: [Join], slit: Slit, may_stay_open: Int) -> Bool {
   }
 }
 
-fn joins_along(slit: Slit, direction: Direction, may_stay_open: Int) -> List<Join> {
+// Returns the slit's joins, and the most rows that they leave open in one stretch.
+fn joins_along(slit: Slit, direction: Direction, may_stay_open: Int) -> (List<Join>, Size) {
   require may_stay_open >= 0
-  claim result.size == slit.cell_count() / (may_stay_open + 1)
-  claim result.all_distinct(join => join)
-  claim every join in result { lies_on(join, slit) }
-  claim breaks_up(result, slit, may_stay_open)
+  claim result.0.size == slit.cell_count() / (may_stay_open + 1)
+  claim result.0.all_distinct(join => join)
+  claim every join in result.0 { lies_on(join, slit) }
+  claim breaks_up(result.0, slit, may_stay_open)
 
   rows = spacing.joined_rows(slit.cell_count(), may_stay_open)
   joins = rows.map(row => Join { boundary: slit.boundary, at: cell_beside(slit, direction, row) })
@@ -156,7 +157,7 @@ fn joins_along(slit: Slit, direction: Direction, may_stay_open: Int) -> List<Joi
     prove any row in rows { lowest <= row <= lowest + may_stay_open }
   }
 
-  joins
+  (joins, spacing.longest_stretch(rows, slit.cell_count()))
 }
 
 // A slit's rows count from the end that's woven first: its bottom upright, and its left sideways.

@@ -44,10 +44,15 @@ pub fn joined_rows(length: Size, may_stay_open: Int) -> List<Size> {
   List.filled_by(count, below => below + (below + 1) * shortest + min(below + 1, spare))
 }
 
-pub fn longest_stretch(length: Size, may_stay_open: Int) -> Size {
-  require may_stay_open >= 0
-  claim result == stretch(joined_rows(length, may_stay_open), length, 0)
+pub fn longest_stretch(joined: [Size], length: Size) -> Size {
+  claim every below in 0..=joined.size { stretch(joined, length, below) <= result }
+  claim any below in 0..=joined.size { stretch(joined, length, below) == result }
 
-  count = join_count(length, may_stay_open)
-  (length - count).ceil_div(count + 1)
+  var longest: Size = 0, start: Size = 0
+  for row in joined {
+    longest = max(longest, row - start)
+    start = row + 1
+  }
+
+  max(longest, length - start)
 }

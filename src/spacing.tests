@@ -1,20 +1,24 @@
 test "if 3 rows may stay open, a slit of 12 is joined in its 4th, 7th and 10th" {
   expect joined_rows(12, may_stay_open: 3) == [3, 6, 9]
-  expect longest_stretch(12, may_stay_open: 3) == 3
+  expect longest_stretch([3, 6, 9], length: 12) == 3
 }
 
 test "a slit that may stay open gets no join" {
   may_stay_open = each(5, 6, Int.max_value())
   expect joined_rows(5, may_stay_open).is_empty()
-  expect longest_stretch(5, may_stay_open) == 5
+  expect longest_stretch([], length: 5) == 5
 }
 
 test "if one row is too long, every row is joined" {
   expect joined_rows(3, may_stay_open: 0) == [0, 1, 2]
-  expect longest_stretch(3, may_stay_open: 0) == 0
+  expect longest_stretch([0, 1, 2], length: 3) == 0
 }
 
 test "a stretch may have no rows" { expect joined_rows(4, may_stay_open: 1) == [1, 3] }
+
+test "the longest stretch may be below, between or above the joins" {
+  expect longest_stretch(each([3, 5], [1, 5], [1, 3]), length: 7) == 3
+}
 
 fn stretches(length: Size, joined: [Size]) -> List<Int> {
   var sizes: List<Int> = [0]
@@ -39,5 +43,5 @@ test "of all the ways to join a slit, it's the one with the fewest joins, evenly
   })
 
   expect best == [joined_rows(length, may_stay_open)]
-  expect longest_stretch(length, may_stay_open) == stretches(length, best[0])[0]
+  expect longest_stretch(best[0], length) == stretches(length, best[0])[0]
 }
