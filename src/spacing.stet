@@ -44,6 +44,20 @@ pub fn joined_rows(length: Size, may_stay_open: Int) -> List<Size> {
   List.filled_by(count, below => below + (below + 1) * shortest + min(below + 1, spare))
 }
 
+// Returns the same rows, but with a join that's in the fold one row lower, unless the stretch above
+// it would then be too long. The fold may be beyond either end of the slit.
+pub fn rows_for_fold(length: Size, may_stay_open: Int, fold: Int?) -> List<Size> {
+  require may_stay_open >= 0
+
+  var rows = joined_rows(length, may_stay_open)
+  if rows.find_where(row => row == fold) is some(index) {
+    open_above = (rows.get(index + 1) else length) - rows[index] - 1
+    if open_above < may_stay_open { rows[index] -= 1 }
+  }
+
+  rows
+}
+
 pub fn longest_stretch(joined: [Size], length: Size) -> Size {
   claim every below in 0..=joined.size { stretch(joined, length, below) <= result }
   claim any below in 0..=joined.size { stretch(joined, length, below) == result }
