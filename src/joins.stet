@@ -30,7 +30,13 @@ pub spec fn is_enough(
   }
 }
 
-pub fn place(design: Design, direction: Direction, sizes: Measurements) -> Joining {
+// The fold is a row on the loom, counted from 0 at the bottom.
+pub fn place(
+  design: Design,
+  direction: Direction,
+  sizes: Measurements,
+  fold: Size? = none,
+) -> Joining {
   claim is_enough(result.joins, design, direction, sizes)
   claim result.joins.size == slits.find(design, direction)
     .sum(slit => least_for(slit, sizes.max_slit.units / sizes.along_warp(direction).units))
@@ -53,7 +59,8 @@ pub fn place(design: Design, direction: Direction, sizes: Measurements) -> Joini
 
     invariant every done in found[..index] { breaks_up(joins, done, may_stay_open) }
 
-    (along, stretch) = joins_along(slit, direction, may_stay_open)
+    fold_in_slit = fold.map(row => row - rows_below(design, slit, direction))
+    (along, stretch) = joins_along(slit, direction, may_stay_open, fold_in_slit)
     if not along.is_empty() { slit_count += 1 }
     joins.append(along)
     longest = max(longest, stretch)
@@ -76,10 +83,11 @@ pub proof fn no_fewer_would_do(
   design: Design,
   direction: Direction,
   sizes: Measurements,
+  fold: Size?,
   others: [Join],
 ) {
   require is_enough(others, design, direction, sizes)
-  claim place(design, direction, sizes).joins.size <= others.size
+  claim place(design, direction, sizes, fold).joins.size <= others.size
 
   spec may_stay_open = sizes.max_slit.units / sizes.along_warp(direction).units
   spec found = slits.find(design, direction)
@@ -139,14 +147,19 @@ spec fn breaks_up(joins: [Join], slit: Slit, may_stay_open: Int) -> Bool {
 }
 
 // Returns the slit's joins, and the most rows that they leave open in one stretch.
-fn joins_along(slit: Slit, direction: Direction, may_stay_open: Int) -> (List<Join>, Size) {
+fn joins_along(
+  slit: Slit,
+  direction: Direction,
+  may_stay_open: Int,
+  fold: Int?,
+) -> (List<Join>, Size) {
   require may_stay_open >= 0
   claim result.0.size == slit.cell_count() / (may_stay_open + 1)
   claim result.0.all_distinct(join => join)
   claim every join in result.0 { lies_on(join, slit) }
   claim breaks_up(result.0, slit, may_stay_open)
 
-  rows = spacing.joined_rows(slit.cell_count(), may_stay_open)
+  rows = spacing.rows_for_fold(slit.cell_count(), may_stay_open, fold)
   joins = rows.map(row => Join { boundary: slit.boundary, at: cell_beside(slit, direction, row) })
   prove every gap: Slit {
     if slits.covers(slit, gap) and gap.cell_count() > may_stay_open {
@@ -167,5 +180,13 @@ fn cell_beside(slit: Slit, direction: Direction, row: Size) -> Size {
   match direction {
     :upright => slit.end - 1 - row
     :sideways => slit.start + row
+  }
+}
+
+// How many rows are woven before the slit begins.
+fn rows_below(design: Design, slit: Slit, direction: Direction) -> Int {
+  match direction {
+    :upright => design.row_count() - slit.end
+    :sideways => slit.start
   }
 }
