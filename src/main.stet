@@ -7,6 +7,7 @@ import ./loom
 import ./plan { Measurements }
 import ./report { Unit }
 import ./sheet
+import ./slits
 
 // Lists a tapestry design's long slits, and compares weaving it upright with weaving it sideways.
 // The design has a line for each row and a color for each cell: RRB, red red blue or red,red,blue.
@@ -19,7 +20,10 @@ data Options {
   format: grid.Format?,     // how a row is divided into cells, which is otherwise guessed
   loom: loom.Choice?,       // print a sheet of where to join, for this direction, and no report
   from_back: Bool,          // write the loom sheet for facing the back of the cloth
-} where loom is not none or not from_back, "--from-back needs --loom"
+  fold: sheet.Fold?,        // move this loom row's joins one row lower, where --max-slit allows
+}
+  where loom is not none or not from_back, "--from-back needs --loom",
+    loom is not none or fold is none, "--fold needs --loom"
 
 Options is cli.Cli {
   design as "FILE",
@@ -28,7 +32,8 @@ Options is cli.Cli {
   max_slit as "--max-slit LENGTH",
   unit as "--unit",
   format as "--format",
-  loom as "--loom DIRECTION"
+  loom as "--loom DIRECTION",
+  fold as "--fold ROW"
 }
 
 fn main() -> u8 {
@@ -37,29 +42,41 @@ fn main() -> u8 {
 }
 
 fn run(options: Options) -> u8 {
+  spec given = Measurements {
+    cell_width: options.cell_width,
+    cell_height: options.cell_height,
+    max_slit: options.max_slit,
+  }
+
   // Success means that it printed the sheet or the report for this input and these options, and
   // nothing else.
   claim if result == 0 {
     any io.Reader.read_all(_, _) returned input {
-      given = Measurements {
-        cell_width: options.cell_width,
-        cell_height: options.cell_height,
-        max_slit: options.max_slit,
-      }
-
       faced: loom.Side = if options.from_back { :back } else { :front }
       grid.read(input, options.format) returns written
         and if options.loom is some(asked) {
-          io.printed() == sheet.text(written, given, options.unit, asked, faced).bytes
+          sheet.text(written, given, options.unit, asked, faced, options.fold) returns wording
+            and io.printed() == wording.bytes
         } else {
           io.printed() == report.text(written, given, options.unit).bytes
         }
     }
   }
 
-  // A design that's read gets its output, unless that can't be written. Any other gets none.
+  // A design that's read gets its output, unless that can't be written or the fold is above the
+  // loom's last row. Any other gets none.
   claim every io.Reader.read_all(_, _) returned input {
-    if grid.read(input, options.format) succeeds { result is 0 | 3 } else { result == 1 }
+    if grid.read(input, options.format) returns written {
+      if options.loom is some(asked)
+          and options.fold is some(row)
+          and row > slits.cells_along_warp(written, loom.choose_direction(asked, written, given)) {
+        result == 2
+      } else {
+        result is 0 | 3
+      }
+    } else {
+      result == 1
+    }
   }
 
   claim if result is not 0 | 3 { io.printed() == [] }
@@ -84,7 +101,13 @@ fn run(options: Options) -> u8 {
   }
 
   output = if options.loom is some(choice) {
-    sheet.text(design, sizes, options.unit, choice, if options.from_back { :back } else { :front })
+    side: loom.Side = if options.from_back { :back } else { :front }
+    sheet.text(design, sizes, options.unit, choice, side, options.fold) catch e {
+      return io.report(
+        2,
+        "slits: --fold: has to be from 1 to {e.last_row}, the last row on the loom (see --help)",
+      )
+    }
   } else {
     report.text(design, sizes, options.unit)
   }

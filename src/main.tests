@@ -1,5 +1,6 @@
 // These tests run the real main on a simulated machine.
 import server/scenarios { CommandResult, run_command, start_command, write_file }
+import ./loom { Choice }
 import ./model { Loom, decimal_text }
 import ./sketches { Sketch, spaces }
 
@@ -404,6 +405,167 @@ test "a design that gets no report gets no sheet" with scenarios {
   })
 }
 
+const tree = "...GG...\n..GGGG..\n.GGGGGG.\n...BB...\n...BB...\n...BB...\nEEEEEEEE\n"
+
+test "a fold moves the joins in its row one row lower" with scenarios {
+  expect_sheet("--cell-width 5 --cell-height 4 --max-slit 10 --loom upright --fold 3", tree, """
+    Design: 8 columns by 7 rows, 40 mm wide and 28 mm high.
+    Weave upright, from the front: 8 columns by 7 rows on the loom.
+    Start at the design's bottom edge, with its left edge on your left.
+    The fold is in row 3.
+
+    2 joins in 2 slits.
+    Row  Between columns  From left  From bottom  Colors
+    2    3 and 4              15 mm         4 mm  . and B
+    2    5 and 6              25 mm         4 mm  B and .
+
+    The longest opening left is 8 mm.
+    Woven sideways, it would need 4 joins.
+
+    """)
+}
+
+test "a moved join's colors and place in the table go by its new row" with scenarios {
+  expect_sheet("--cell-width 5 --cell-height 4 --max-slit 10 --loom sideways --fold 4", tree, """
+    Design: 8 columns by 7 rows, 40 mm wide and 28 mm high.
+    Weave sideways, from the front: 7 columns by 8 rows on the loom.
+    Start at the design's left edge, with its top edge on your left.
+    The fold is in row 4.
+
+    4 joins in 2 slits.
+    Row  Between columns  From left  From bottom  Colors
+    3    3 and 4              12 mm        10 mm  G and .
+    3    6 and 7              24 mm        10 mm  . and E
+    6    3 and 4              12 mm        25 mm  G and .
+    6    6 and 7              24 mm        25 mm  . and E
+
+    The longest opening left is 10 mm.
+    Woven upright, it would need 2 joins.
+
+    """)
+}
+
+test "from the back, the fold moves the same joins" with scenarios {
+  expect_sheet(
+    "--cell-width 5 --cell-height 4 --max-slit 10 --loom sideways --from-back --fold 4",
+    tree,
+    """
+      Design: 8 columns by 7 rows, 40 mm wide and 28 mm high.
+      Weave sideways, from the back: 7 columns by 8 rows on the loom.
+      Start at the design's left edge, with its bottom edge on your left.
+      The fold is in row 4.
+
+      4 joins in 2 slits.
+      Row  Between columns  From left  From bottom  Colors
+      3    1 and 2               4 mm        10 mm  E and .
+      3    4 and 5              16 mm        10 mm  . and G
+      6    1 and 2               4 mm        25 mm  E and .
+      6    4 and 5              16 mm        25 mm  . and G
+
+      The longest opening left is 10 mm.
+      Woven upright, it would need 2 joins.
+
+      """,
+  )
+}
+
+test "a fold in a row with no joins is still named, and may be the last row" with scenarios {
+  expect_sheet("--cell-width 5 --cell-height 4 --max-slit 10 --loom sideways --fold 8", tree, """
+    Design: 8 columns by 7 rows, 40 mm wide and 28 mm high.
+    Weave sideways, from the front: 7 columns by 8 rows on the loom.
+    Start at the design's left edge, with its top edge on your left.
+    The fold is in row 8.
+
+    4 joins in 2 slits.
+    Row  Between columns  From left  From bottom  Colors
+    3    6 and 7              24 mm        10 mm  . and E
+    4    3 and 4              12 mm        15 mm  G and B
+    6    3 and 4              12 mm        25 mm  G and .
+    6    6 and 7              24 mm        25 mm  . and E
+
+    The longest opening left is 10 mm.
+    Woven upright, it would need 2 joins.
+
+    """)
+}
+
+test "the longest opening follows a moved join, in the best direction" with scenarios {
+  expect_sheet(
+    "--cell-width 0.25 --cell-height 0.5 --max-slit 1 --unit inch --loom best --fold 8",
+    "red red tan tan red red tan tan red red\n".repeat(3)
+      + "blue blue blue blue blue gold gold gold gold gold\n",
+    """
+      Design: 10 columns by 4 rows, 2.5 in wide and 2 in high.
+      Weave sideways, from the front: 4 columns by 10 rows on the loom.
+      Start at the design's left edge, with its top edge on your left.
+      The fold is in row 8.
+
+      2 joins in 1 slit.
+      Row  Between columns  From left  From bottom  Colors
+      4    3 and 4             1.5 in      0.75 in  tan and blue
+      7    3 and 4             1.5 in       1.5 in  tan and gold
+
+      The longest opening left is 0.75 in.
+      Woven upright, it would need 4 joins.
+
+      """,
+  )
+}
+
+test "a join stays in the fold if moving it would leave an opening over the limit" with scenarios {
+  expect_sheet("--cell-width 5 --cell-height 4 --max-slit 10 --loom sideways --fold 3", tree, """
+    Design: 8 columns by 7 rows, 40 mm wide and 28 mm high.
+    Weave sideways, from the front: 7 columns by 8 rows on the loom.
+    Start at the design's left edge, with its top edge on your left.
+    The fold is in row 3.
+
+    4 joins in 2 slits.
+    Row  Between columns  From left  From bottom  Colors
+    3    6 and 7              24 mm        10 mm  . and E
+    4    3 and 4              12 mm        15 mm  G and B
+    6    3 and 4              12 mm        25 mm  G and .
+    6    6 and 7              24 mm        25 mm  . and E
+
+    The longest opening left is 10 mm.
+    Woven upright, it would need 2 joins.
+
+    """)
+}
+
+test "a fold has to be a row on the loom, in the direction that's woven" with scenarios {
+  (options, message) = each(
+    ("upright --fold 8", "--fold: has to be from 1 to 7, the last row on the loom"),
+    ("best --fold 8", "--fold: has to be from 1 to 7, the last row on the loom"),
+    ("sideways --fold 9", "--fold: has to be from 1 to 8, the last row on the loom"),
+    ("upright --fold {Int.max_value()}", "--fold: has to be from 1 to 7, the last row on the loom"),
+    ("upright --fold 0", "--fold: has to be from 1 to the last row on the loom"),
+    ("upright --fold -1", "--fold: has to be from 1 to the last row on the loom"),
+    ("upright --fold 2.5", "--fold has to be an integer"),
+    ("upright --fold top", "--fold has to be an integer"),
+    ("upright --fold 99999999999999999999", "--fold is out of range"),
+    ("upright --fold", "--fold needs a value after it: ROW"),
+  )
+
+  with_tool(() => {
+    expect run_command("{five_by_four} --max-slit 10 --loom {options}", input: tree)
+      == refusal(2, "{message} (see --help)")
+  })
+}
+
+test "--fold without --loom is a wrong option" with scenarios {
+  with_tool(() => {
+    expect run_command("{five_by_four} --max-slit 10 --fold 3", input: tree)
+      == refusal(2, "--fold needs --loom (see --help)")
+  })
+}
+
+test "a mistake in the design comes before a fold that's above its last row" with scenarios {
+  with_tool(() => {
+    expect run_command("{sizes} --loom upright --fold 9", input: "AB\nA\n")
+      == refusal(1, "line 2 has 1 cell, but the first row has 2")
+  })
+}
+
 type Few = Int where 1 <= it <= 5
 type Fine = Int where 1 <= it <= 20_000_000
 
@@ -488,8 +650,36 @@ test "so does the whole loom sheet, in each direction and from each side" (
   with_tool(() => {
     for direction in ["upright", "sideways", "best"] {
       for (option, from_back) in [("", false), (" --from-back", true)] {
+        expected = model.sheet(sketch, loom, direction, from_back) else panic("it has no fold")
         expect run_command("{command} --loom {direction}{option}", input: sketch.text())
-          == CommandResult { stdout: model.sheet(sketch, loom, direction, from_back) }
+          == CommandResult { stdout: expected }
+      }
+    }
+  })
+}
+
+test "so does a sheet with a fold in any row, and one above the last row is refused" (
+  sketch: Sketch,
+  width: Length,
+  height: Length,
+  limit: MaxSlit,
+  choice: Choice,
+) with scenarios {
+  (loom, command) = generated_options(sketch, width, height, limit, :left_out)
+  with_tool(() => {
+    for fold in 1..=13 {
+      for (option, from_back) in [("", false), (" --from-back", true)] {
+        outcome =
+          run_command("{command} --loom {choice.name}{option} --fold {fold}", input: sketch.text())
+        expected = model.sheet(sketch, loom, choice.name, from_back, fold) else {
+          expect outcome == refusal(
+            2,
+            "--fold: has to be from 1 to {fold - 1}, the last row on the loom (see --help)",
+          )
+          return
+        }
+
+        expect outcome == CommandResult { stdout: expected }
       }
     }
   })

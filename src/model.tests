@@ -162,13 +162,28 @@ fn stretches(length: Int, cell: i128, limit: i128) -> List<Int> {
   panic("joining every row leaves nothing open")
 }
 
+// Makes a join that's in the fold one row lower, and keeps that only if the slit is still well
+// joined.
+fn folded(open: [Int], first_row: Int, fold: Int?, cell: i128, limit: i128) -> List<Int> {
+  var moved = copy open
+  for below in 1..open.size {
+    if first_row + open[..below].sum() + below - 1 == fold {
+      moved[below - 1] -= 1
+      moved[below] += 1
+    }
+  }
+
+  if moved.all(rows => 0 <= cell * rows <= limit) { moved } else { copy open }
+}
+
 // Each join is (row, column to its left), counting from 1.
 data Joined { joins: List<(Int, Int)> = [], slit_count: Int = 0, longest: i128 = 0 }
 
-fn Cloth.joined(self, limit: i128) -> Joined {
+fn Cloth.joined(self, limit: i128, fold: Int? = none) -> Joined {
   var joined = Joined {}
   for (column, first, last) in long_slits(columns_of(@rows), @cell_height, 0) {
-    open = stretches(last - first + 1, @cell_height, limit)
+    even = stretches(last - first + 1, @cell_height, limit)
+    open = folded(even, first, fold, @cell_height, limit)
     if open.size > 1 { joined.slit_count += 1 }
     var row = first
     for rows in open {
@@ -202,8 +217,14 @@ fn join_lines(cloth: Cloth, joined: Joined, sketch: Sketch, loom: Loom) -> List<
   lines
 }
 
-// The direction is the word that follows --loom.
-pub fn sheet(sketch: Sketch, loom: Loom, direction: Str, from_back: Bool) -> Text {
+// The direction is the word that follows --loom. There's no sheet if the fold isn't on the loom.
+pub fn sheet(
+  sketch: Sketch,
+  loom: Loom,
+  direction: Str,
+  from_back: Bool,
+  fold: Int? = none,
+) -> Text? {
   rows = sketch.yarns()
   is_upright = direction == "upright"
     or (direction == "best" and not report(rows, loom).contains("Recommendation: weave sideways"))
@@ -215,12 +236,18 @@ pub fn sheet(sketch: Sketch, loom: Loom, direction: Str, from_back: Bool) -> Tex
 
   side = if from_back { "back" } else { "front" }
   cloth = on_the_loom(rows, is_upright, from_back, loom)
-  joined = cloth.joined(loom.limit)
+  var setup = "Start at the design's {start} edge, with its {left} edge on your left."
+  if fold is some(row) {
+    if not 1 <= row <= cloth.rows.size { return none }
+    setup.add("\nThe fold is in row {row}.")
+  }
+
+  joined = cloth.joined(loom.limit, fold)
   other = on_the_loom(rows, not is_upright, from_back, loom).joined(loom.limit)
   """
     {first_line(rows, loom)}
     Weave {this_way}, from the {side}: {size_of(cloth.rows)} on the loom.
-    Start at the design's {start} edge, with its {left} edge on your left.
+    {setup}
 
     {join_lines(cloth, joined, sketch, loom).join("\n")}
 

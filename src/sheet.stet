@@ -8,15 +8,38 @@ import ./plan { Measurements }
 import ./report { Unit }
 import ./slits
 
-pub fn text(design: Design, sizes: Measurements, unit: Unit, choice: Choice, side: Side) -> Text {
+// The row on the loom where the cloth will be folded.
+pub type Fold = Int where it >= 1, "has to be from 1 to the last row on the loom"
+
+pub data FoldAboveLoom { last_row: Size }
+
+pub fn text(
+  design: Design,
+  sizes: Measurements,
+  unit: Unit,
+  choice: Choice,
+  side: Side,
+  fold: Fold? = none,
+) -> Text {
+  claim fails
+    == (fold is some(row)
+      and row > match loom.choose_direction(choice, design, sizes) {
+        :upright => design.rows.size
+        :sideways => design.rows[0].size
+      })
+
   setup = Setup { direction: loom.choose_direction(choice, design, sizes), side }
-  joining = joins.place(design, setup.direction, sizes)
+  last_row = slits.cells_along_warp(design, setup.direction)
+  if fold is some(row) and row > last_row { fail FoldAboveLoom { last_row } }
+
+  joining = joins.place(design, setup.direction, sizes, fold.map(row => Size(row - 1)))
   other = setup.direction.other()
   other_count = joins.place(design, other, sizes).joins.size
+  fold_line = if fold is some(row) { "The fold is in row {row}.\n" } else { "" }
   """
     {report.dimensions(design, sizes, unit)}
     {setting_up(design, setup)}
-
+    {fold_line}
     {join_list(design, joining, setup, sizes, unit)}
     The longest opening left is {unit.show(joining.longest_opening)}.
     Woven {other.name}, it would need {other_count.with_noun("join")}.
