@@ -29,6 +29,14 @@ expect_line '1000  999 and 1000       1998 mm      2997 mm  A and B'
 expect_line 'Woven upright, it would need 999,000 joins.'
 [ "$(wc -l < report)" -eq 999009 ] || { echo "the sheet hasn't a line for each join"; exit 1; }
 
+# If 3 rows may stay open, each slit's last joins are in rows 992, 995 and 998.
+"$PROGRAM" --cell-width 3 --cell-height 2 --max-slit 9 --loom sideways --fold 992 \
+  checkerboard > report
+expect_line 'The fold is in row 992.'
+expect_line '249,750 joins in 999 slits.'
+expect_line 'The longest opening left is 9 mm.'
+[ "$(grep -c '^991 ' report)" -eq 999 ] || { echo "the fold's joins aren't one row lower"; exit 1; }
+
 # A spreadsheet of a million cells, in which each column has its own color, and each color a name
 # that differs from the others only at its end.
 awk 'BEGIN {
