@@ -48,6 +48,15 @@ pub fn joined_rows(length: Size, may_stay_open: Int) -> List<Size> {
 // it would then be too long. The fold may be beyond either end of the slit.
 pub fn rows_for_fold(length: Size, may_stay_open: Int, fold: Int?) -> List<Size> {
   require may_stay_open >= 0
+  claim result.size == length / (may_stay_open + 1)
+  claim every row in result { row < length }
+  claim every j in 0..result.size {
+    every i in 0..j { result[i] < result[j] }
+  }
+
+  claim every first in 0..length - may_stay_open {
+    any row in result { first <= row <= first + may_stay_open }
+  }
 
   var rows = joined_rows(length, may_stay_open)
   if rows.find_where(row => row == fold) is some(index) {
@@ -63,7 +72,11 @@ pub fn longest_stretch(joined: [Size], length: Size) -> Size {
   claim any below in 0..=joined.size { stretch(joined, length, below) == result }
 
   var longest: Size = 0, start: Size = 0
-  for row in joined {
+  for index, row in joined {
+    invariant start == if index == 0 { 0 } else { joined[index - 1] + 1 }
+    invariant every below in 0..index { stretch(joined, length, below) <= longest }
+    invariant longest == 0 or any below in 0..index { stretch(joined, length, below) == longest }
+
     longest = max(longest, row - start)
     start = row + 1
   }
