@@ -30,6 +30,25 @@ pub spec fn is_enough(
   }
 }
 
+// The row on the loom that's beside this cell, counted from 0 at the bottom.
+pub spec fn loom_row(design: Design, direction: Direction, at: Int) -> Int {
+  if direction == :upright { design.rows.size - 1 - at } else { at }
+}
+
+spec fn lowest_row(design: Design, direction: Direction, slit: Slit) -> Int {
+  min(loom_row(design, direction, slit.start), loom_row(design, direction, slit.end - 1))
+}
+
+// The slit has a join in each of these rows, which count from its lower end.
+spec fn is_joined_in(joins: [Join], slit: Slit, direction: Direction, rows: [Size]) -> Bool {
+  every row in rows {
+    any join in joins {
+      join.boundary == slit.boundary
+        and join.at == if direction == :upright { slit.end - 1 - row } else { slit.start + row }
+    }
+  }
+}
+
 // The fold is a row on the loom, counted from 0 at the bottom.
 pub fn place(
   design: Design,
@@ -47,6 +66,18 @@ pub fn place(
     }
   }
 
+  // Each slit is joined in the rows that are worked out for it, and for where the fold crosses it.
+  spec most_open = sizes.max_slit.units / sizes.along_warp(direction).units
+  claim every slit in slits.find(design, direction) {
+    crossing = fold.map(row => row - lowest_row(design, direction, slit))
+    is_joined_in(
+      result.joins,
+      slit,
+      direction,
+      spacing.rows_for_fold(slit.cell_count(), most_open, crossing),
+    )
+  }
+
   row_height = sizes.along_warp(direction)
   may_stay_open = sizes.max_slit.units / row_height.units
   var joins = List<Join>(), slit_count: Size = 0, longest: Size = 0
@@ -58,6 +89,15 @@ pub fn place(
     }
 
     invariant every done in found[..index] { breaks_up(joins, done, may_stay_open) }
+    invariant every done in found[..index] {
+      crossing = fold.map(row => row - lowest_row(design, direction, done))
+      is_joined_in(
+        joins,
+        done,
+        direction,
+        spacing.rows_for_fold(done.cell_count(), may_stay_open, crossing),
+      )
+    }
 
     fold_in_slit = fold.map(row => row - rows_below(design, slit, direction))
     (along, stretch) = joins_along(slit, direction, may_stay_open, fold_in_slit)
@@ -158,6 +198,12 @@ fn joins_along(
   claim result.0.all_distinct(join => join)
   claim every join in result.0 { lies_on(join, slit) }
   claim breaks_up(result.0, slit, may_stay_open)
+  claim is_joined_in(
+    result.0,
+    slit,
+    direction,
+    spacing.rows_for_fold(slit.cell_count(), may_stay_open, fold),
+  )
 
   rows = spacing.rows_for_fold(slit.cell_count(), may_stay_open, fold)
   joins = rows.map(row => Join { boundary: slit.boundary, at: cell_beside(slit, direction, row) })

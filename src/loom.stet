@@ -92,6 +92,7 @@ pub fn Setup.steps(self, design: Design, joins: [Join]) -> List<Step> {
 
 fn Setup.step_for(self, design: Design, join: Join) -> Step {
   claim @leads_to(design, result, join)
+  claim result.row == joins.loom_row(design, @direction, join.at)
 
   rows = design.rows
   (row, before, after) = match @direction {

@@ -58,6 +58,20 @@ pub fn rows_for_fold(length: Size, may_stay_open: Int, fold: Int?) -> List<Size>
     any row in result { first <= row <= first + may_stay_open }
   }
 
+  spec even = joined_rows(length, may_stay_open)
+  claim every index, row in even {
+    moves = row == fold and stretch(even, length, index + 1) < may_stay_open
+    result[index] == if moves { row - 1 } else { row }
+  }
+
+  // A join is left in the fold only if all the rows that may stay open above it do.
+  claim every row in result {
+    if row == fold {
+      row + may_stay_open < length
+        and every other in result { not row < other <= row + may_stay_open }
+    }
+  }
+
   var rows = joined_rows(length, may_stay_open)
   if rows.find_where(row => row == fold) is some(index) {
     open_above = (rows.get(index + 1) else length) - rows[index] - 1
