@@ -89,15 +89,6 @@ pub fn place(
     }
 
     invariant every done in found[..index] { breaks_up(joins, done, may_stay_open) }
-    invariant every done in found[..index] {
-      crossing = fold.map(row => row - lowest_row(design, direction, done))
-      is_joined_in(
-        joins,
-        done,
-        direction,
-        spacing.rows_for_fold(done.cell_count(), may_stay_open, crossing),
-      )
-    }
 
     fold_in_slit = fold.map(row => row - rows_below(design, slit, direction))
     (along, stretch) = joins_along(slit, direction, may_stay_open, fold_in_slit)

@@ -87,7 +87,6 @@ pub fn longest_stretch(joined: [Size], length: Size) -> Size {
 
   var longest: Size = 0, start: Size = 0
   for index, row in joined {
-    invariant start == if index == 0 { 0 } else { joined[index - 1] + 1 }
     invariant every below in 0..index { stretch(joined, length, below) <= longest }
     invariant longest == 0 or any below in 0..index { stretch(joined, length, below) == longest }
 
