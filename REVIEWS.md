@@ -47,3 +47,41 @@ README.md or NOTES.md names each of these. I tried them, and each exits with 0 a
    slits, unless the corner cell is empty. Two designs of one width are read as one.
 
 For 2 to 4, the size in the first line of the output is the only sign.
+
+## 2027-01-06, a second look at the same code
+No new bug. The emoji bug above is still there.
+
+### What I tried
+- The printed distances, totals and colors, on 1,500 random designs of up to 60 by 60 cells, in each
+  unit. Each sideways sheet, from either side and with or without a fold, also had the same joins
+  and longest opening as the upright sheet of the design turned or mirrored to match.
+- 6,000 spreadsheets from a CSV writer, with commas, semicolons and quotes in their names. All were
+  read rightly with the separator named. When it was guessed, 8 got a wrong report (gap 5).
+- Nearly every Unicode character in a name, and every letter, digit and symbol as a cell of
+  `letters`. Besides the emoji above, only parts of a written syllable were merged. Each accented
+  letter matched its other encoding.
+- The line and column that 1,000 refusals name, and the 24 given cases.
+- Named pipes, a terminal, slow non-blocking input and output, odd file names, a file replaced or
+  shortened while it's read, and options that are repeated or empty.
+- 12 million cells of noise, one slit of a million rows, and millions of quotes, spaces and blank
+  lines. None took more than 3 seconds or 650 MB.
+
+### More gaps, for the owner to decide
+These follow the four above. Each exits with 0 and gives no warning. README.md or NOTES.md names all
+but the last. Unless others are given, the options are `--cell-width 1 --cell-height 1 --max-slit 1`.
+
+5. **A sheet of tabs can lose a stripe whose color is `,` or `;`.** Two rows of `.<TAB>,<TAB>.` are
+   read as 2 columns with nothing to close. `--format tabs` finds 3 columns and 2 slits. NOTES.md
+   takes such tabs for padding, but README.md's table of misread designs doesn't list the case.
+6. **Rule 7 promises more than the program does.** It says that letters or words with a leading
+   space never get a report, but README.md excepts whatever is taken for a spreadsheet. So two rows
+   of `<SPACE><SPACE>RR<TAB>RR`, a drawing on spaces whose gap an editor has made a tab, are read as
+   2 columns with nothing to close. Should that be refused, or should the rule name the exception?
+7. **Names that look alike can differ, and the reverse.** Two rows of `dark red,dark red` get a slit
+   and "weave sideways" if one name has a no-break space, two spaces or a capital. Two rows of a
+   text heart and a picture heart (U+2764 U+FE0E U+2764 U+FE0F), which are often shown black and
+   red, get no slit.
+8. **A second `--fold` replaces the first.** A bag with hems has several folds. With 12 rows of `AB`
+   and `--max-slit 3 --loom upright --fold 7 --fold 10`, the join in row 10 moves and the one in row
+   7 stays, though `--fold 7` alone moves it. The sheet does name just row 10, and the ticket asks
+   for only one fold. Should a second be refused, or used?
