@@ -518,6 +518,7 @@ test "a join stays in the fold if moving it would leave an opening over the limi
     Weave sideways, from the front: 7 columns by 8 rows on the loom.
     Start at the design's left edge, with its top edge on your left.
     The fold is in row 3.
+    1 join stays in the fold, to keep within your limit.
 
     4 joins in 2 slits.
     Row  Between columns  From left  From bottom  Colors
@@ -530,6 +531,32 @@ test "a join stays in the fold if moving it would leave an opening over the limi
     Woven upright, it would need 2 joins.
 
     """)
+}
+
+test "the sheet counts the joins that stay in the fold, from the back too" with scenarios {
+  expect_sheet(
+    "--cell-width 1 --cell-height 1 --max-slit 3 --loom upright --from-back --fold 4",
+    "ABAA\n".repeat(5) + "ABAC\n".repeat(6),
+    """
+      Design: 4 columns by 11 rows, 4 mm wide and 11 mm high.
+      Weave upright, from the back: 4 columns by 11 rows on the loom.
+      Start at the design's bottom edge, with its right edge on your left.
+      The fold is in row 4.
+      2 joins stay in the fold, to keep within your limit.
+
+      5 joins in 3 slits.
+      Row  Between columns  From left  From bottom  Colors
+      3    1 and 2               1 mm         2 mm  C and A
+      4    2 and 3               2 mm         3 mm  A and B
+      4    3 and 4               3 mm         3 mm  B and A
+      8    2 and 3               2 mm         7 mm  A and B
+      8    3 and 4               3 mm         7 mm  B and A
+
+      The longest opening left is 3 mm.
+      Woven sideways, it would need 0 joins.
+
+      """,
+  )
 }
 
 test "a fold has to be a row on the loom, in the direction that's woven" with scenarios {
