@@ -236,13 +236,21 @@ pub fn sheet(
 
   side = if from_back { "back" } else { "front" }
   cloth = on_the_loom(rows, is_upright, from_back, loom)
+  joined = cloth.joined(loom.limit, fold)
   var setup = "Start at the design's {start} edge, with its {left} edge on your left."
   if fold is some(row) {
     if not 1 <= row <= cloth.rows.size { return none }
     setup.add("\nThe fold is in row {row}.")
+    staying = joined.joins.count(join => join.0 == row)
+    if staying == 1 {
+      setup.add("\n1 join stays in the fold, to keep within your limit.")
+    }
+
+    if staying > 1 {
+      setup.add("\n{staying} joins stay in the fold, to keep within your limit.")
+    }
   }
 
-  joined = cloth.joined(loom.limit, fold)
   other = on_the_loom(rows, not is_upright, from_back, loom).joined(loom.limit)
   """
     {first_line(rows, loom)}

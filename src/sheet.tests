@@ -1,4 +1,5 @@
 import ./grid
+import ./sketches { Sketch }
 
 fn upright_sheet(design: Str, cell_height: lengths.CellSize, max_slit: lengths.Limit) -> Text {
   sizes = Measurements { cell_width: 1.5, cell_height, max_slit }
@@ -57,4 +58,29 @@ test "so has the count of joins that stay in the fold" {
   sizes = Measurements { cell_width: 1, cell_height: 1, max_slit: 0 }
   sheet = text(grid.read("AB".repeat(501)), sizes, :mm, :upright, :front, fold: 1)
   expect sheet.lines()[4] == "1,001 joins stay in the fold, to keep within your limit."
+}
+
+type OpenRows = Int where 0 <= it <= 4
+
+// This reads only the printed sheet, so it holds however the joins are placed.
+test "no join is listed in the fold's row without being counted below the fold's line" (
+  drawn: Sketch,
+  open_rows: OpenRows,
+  choice: Choice,
+  side: Side,
+) {
+  design = grid.read(Sketch { ..drawn, notation: :letters }.text(), :letters)
+  sizes = Measurements { cell_width: 1, cell_height: 1, max_slit: lengths.Measure(open_rows) }
+  last_row = slits.cells_along_warp(design, loom.choose_direction(choice, design, sizes))
+  for fold in 1..=last_row {
+    sheet = text(design, sizes, :mm, choice, side, fold)
+    lines = sheet.lines()
+    listed = lines.count(line => line.starts_with("{fold} ") and line.contains(" mm "))
+    expect lines[3] == "The fold is in row {fold}."
+    expect lines[4] == match listed {
+      0 => ""
+      1 => "1 join stays in the fold, to keep within your limit."
+      else => "{listed} joins stay in the fold, to keep within your limit."
+    }
+  }
 }
