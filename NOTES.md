@@ -1,15 +1,7 @@
 # Notes
 
 ## Open questions about the spec
-**What should `--fold` do with a join that can't go one row lower?** The ticket moves each join in the
-fold's row. But if the opening above a join is already as long as the limit allows, the move would
-break rule 8. README.md's example has such a join, with `--loom sideways --fold 3`: moving it would
-leave 15 mm open, and the limit is 10 mm. If the limit is less than one row, the move would also put
-a join on top of another, or off its slit, and break rule 9.
-
-For now the rules win. Such a join stays in the fold's row, where the table lists it with no other
-warning, and the rest of that row's joins move. Moving it up would leave too much open below it. To
-clear the crease, the sheet would have to move joins in other rows, or sometimes add one.
+None.
 
 ## Rules that must always hold
 1. The report lists every slit that's longer than my limit, once, so no long opening surprises me.
@@ -30,6 +22,8 @@ clear the crease, the sheet would have to move joins in other rows, or sometimes
 10. I get a loom sheet only with `--loom`. Rules 5 to 7 hold for a sheet as they do for a report.
 11. Without `--fold`, no join is moved, and nothing is said of a fold.
 12. With a fold, the joins are in the same places in the cloth whichever side I face.
+13. With a fold, the sheet says how many of its table's joins are in the fold's row, whenever there
+    are any.
 
 ## Other rules
 - A slit that's longer than the limit counts in full, and one of exactly the limit stays open.
@@ -61,11 +55,12 @@ clear the crease, the sheet would have to move joins in other rows, or sometimes
 - A slit's joins are spread evenly: the stretches below, between and above them differ by one row at
   most, and the longer ones are lower on the loom. A stretch may have no rows.
 - `--fold ROW` then moves each join in that row one row lower, unless that would break rule 8 or 9.
-  Joins in other rows stay. It changes neither `best`'s choice nor the sheet's last line.
+  No other join moves or is added to make room. It changes neither `best`'s choice nor the sheet's
+  last line.
 - ROW is from 1 to the last row on the loom, in the direction that's woven, and needs `--loom`. A
   mistake in the design is reported before a ROW that's above the last row.
-- The line that names the fold follows "Start at", as in the ticket's example. It writes the row as
-  the table does, with no commas.
+- The line that names the fold writes the row as the table does, with no commas. The count of joins
+  that stay has them, as in "1,001 joins stay".
 - `--from-back` swaps left and right on the sheet, and moves no join in the cloth.
 - `--loom best` follows the report's recommendation even if that needs more joins, and is upright on
   a tie.

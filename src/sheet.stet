@@ -1,7 +1,7 @@
 // Words a loom sheet for the weaver, who counts rows and columns from 1.
 import unicode
 import ./design { Design }
-import ./joins { Joining }
+import ./joins
 import ./lengths
 import ./loom { Choice, Setup, Side, Step }
 import ./plan { Measurements }
@@ -33,14 +33,15 @@ pub fn text(
   if fold is some(row) and row > last_row { fail FoldAboveLoom { last_row } }
 
   joining = joins.place(design, setup.direction, sizes, fold.map(row => Size(row - 1)))
+  steps = setup.steps(design, joining.joins)
   other = setup.direction.other()
   other_count = joins.place(design, other, sizes).joins.size
-  fold_line = if fold is some(row) { "The fold is in row {row}.\n" } else { "" }
+  fold_lines = if fold is some(row) { folding(row, steps) } else { "" }
   """
     {report.dimensions(design, sizes, unit)}
     {setting_up(design, setup)}
-    {fold_line}
-    {join_list(design, joining, setup, sizes, unit)}
+    {fold_lines}
+    {join_list(design, steps, joining.slit_count, setup, sizes, unit)}
     The longest opening left is {unit.show(joining.longest_opening)}.
     Woven {other.name}, it would need {other_count.with_noun("join")}.
 
@@ -63,23 +64,35 @@ fn setting_up(design: Design, setup: Setup) -> Text {
     """
 }
 
+// Names the fold, and warns of any joins that the table lists in its row.
+fn folding(fold: Fold, steps: [Step]) -> Text {
+  var lines = "The fold is in row {fold}.\n"
+  staying = steps.count(step => step.row + 1 == fold)
+  if staying > 0 {
+    joins_stay = staying.with_noun("join stays", "joins stay")
+    lines.add("{joins_stay} in the fold, to keep within your limit.\n")
+  }
+
+  lines
+}
+
 fn join_list(
   design: Design,
-  joining: Joining,
+  steps: [Step],
+  slit_count: Size,
   setup: Setup,
   sizes: Measurements,
   unit: Unit,
 ) -> Text {
-  if joining.joins.is_empty() { return "No joins are needed.\n" }
+  if steps.is_empty() { return "No joins are needed.\n" }
 
-  steps = setup.steps(design, joining.joins)
   var rows: List<List<Text>> = [["Row", "Between columns", "From left", "From bottom"]]
   for step in steps { rows.push(place_row(step, setup, sizes, unit)) }
   places = unicode.format_table(rows, [:left, :left, :right, :right])
 
   // The colors are added afterward, since format_table would replace a tab inside a name.
   lines = places.lines()
-  var list = "{steps.size.with_noun("join")} in {joining.slit_count.with_noun("slit")}.\n"
+  var list = "{steps.size.with_noun("join")} in {slit_count.with_noun("slit")}.\n"
   list.add("{lines[0]}  Colors\n")
   for index, step in steps {
     (left, right) = (design.palette.name_of(step.left), design.palette.name_of(step.right))

@@ -37,6 +37,11 @@ expect_line '249,750 joins in 999 slits.'
 expect_line 'The longest opening left is 9 mm.'
 [ "$(grep -c '^991 ' report)" -eq 999 ] || { echo "the fold's joins aren't one row lower"; exit 1; }
 
+# With a limit of 0, no join can leave the fold.
+"$PROGRAM" --cell-width 3 --cell-height 2 --max-slit 0 --loom upright --fold 500 \
+  checkerboard > report
+expect_line '999 joins stay in the fold, to keep within your limit.'
+
 # A spreadsheet of a million cells, in which each column has its own color, and each color a name
 # that differs from the others only at its end.
 awk 'BEGIN {
