@@ -586,6 +586,30 @@ test "--fold without --loom is a wrong option" with scenarios {
   })
 }
 
+test "so is a second --fold, even in the same row" with scenarios {
+  options = each(
+    "--loom upright --fold 7 --fold 10",
+    "--fold=7 --loom upright --fold 7",
+    "--loom upright --fold 4 --fold=7 --fold 10",
+  )
+
+  with_tool(() => {
+    expect run_command(
+      "--cell-width 1 --cell-height 1 --max-slit 3 {options}",
+      input: "AB\n".repeat(12),
+    ) == refusal(2, "--fold can only be given once (see --help)")
+  })
+}
+
+test "any other option may be repeated, and its last value is used" with scenarios {
+  first = "--cell-width 9 --cell-height 9 --max-slit 9 --unit cm --format words --loom sideways"
+  last = "{sizes} --unit mm --format letters --loom upright --from-back --fold 2 flag.txt"
+  with_tool(() => {
+    expect run_command("{first} --from-back {last}")
+      == CommandResult { stdout: run_command(last).stdout }
+  })
+}
+
 test "a mistake in the design comes before a fold that's above its last row" with scenarios {
   with_tool(() => {
     expect run_command("{sizes} --loom upright --fold 9", input: "AB\nA\n")
