@@ -20,10 +20,10 @@ data Options {
   format: grid.Format?,     // how a row is divided into cells, which is otherwise guessed
   loom: loom.Choice?,       // print a sheet of where to join, for this direction, and no report
   from_back: Bool,          // write the loom sheet for facing the back of the cloth
-  fold: sheet.Fold?,        // move this loom row's joins one row lower, where --max-slit allows
+  folds: List<sheet.Fold>,  // move this loom row's joins one row lower, where --max-slit allows
 }
   where loom is not none or not from_back, "--from-back needs --loom",
-    loom is not none or fold is none, "--fold needs --loom"
+    loom is not none or folds.is_empty(), "--fold needs --loom"
 
 Options is cli.Cli {
   design as "FILE",
@@ -33,11 +33,20 @@ Options is cli.Cli {
   unit as "--unit",
   format as "--format",
   loom as "--loom DIRECTION",
-  fold as "--fold ROW"
+  folds as "--fold ROW"
 }
 
+fn Options.fold(self) -> sheet.Fold? { @folds.last() }
+
 fn main() -> u8 {
-  options = cli.read<Options>("slits") catch e { return cli.report(e) }
+  options = cli.read<Options>("slits", prints_help: false) catch e {
+    if e.reason is not :help { return cli.report(e) }
+
+    // cli says this of any List, but --fold is only one so that a second use can be seen.
+    for line in e.help { Console.print("{line}".replace(" (can be repeated)", "")) }
+    return 0
+  }
+
   run(options)
 }
 
@@ -55,7 +64,7 @@ fn run(options: Options) -> u8 {
       faced: loom.Side = if options.from_back { :back } else { :front }
       grid.read(input, options.format) returns written
         and if options.loom is some(asked) {
-          sheet.text(written, given, options.unit, asked, faced, options.fold) returns wording
+          sheet.text(written, given, options.unit, asked, faced, options.fold()) returns wording
             and io.printed() == wording.bytes
         } else {
           io.printed() == report.text(written, given, options.unit).bytes
@@ -63,12 +72,17 @@ fn run(options: Options) -> u8 {
     }
   }
 
+  // No fold that's named is dropped: each is the one that the sheet above was made for.
+  claim if result == 0 {
+    every named in options.folds { options.loom is not none and options.fold() == named }
+  }
+
   // A design that's read gets its output, unless that can't be written or the fold is above the
   // loom's last row. Any other gets none.
   claim every io.Reader.read_all(_, _) returned input {
     if grid.read(input, options.format) returns written {
       if options.loom is some(asked)
-          and options.fold is some(row)
+          and options.fold() is some(row)
           and row > slits.cells_along_warp(written, loom.choose_direction(asked, written, given)) {
         result == 2
       } else {
@@ -102,7 +116,7 @@ fn run(options: Options) -> u8 {
 
   output = if options.loom is some(choice) {
     side: loom.Side = if options.from_back { :back } else { :front }
-    sheet.text(design, sizes, options.unit, choice, side, options.fold) catch e {
+    sheet.text(design, sizes, options.unit, choice, side, options.fold()) catch e {
       return io.report(
         2,
         "slits: --fold: has to be from 1 to {e.last_row}, the last row on the loom (see --help)",

@@ -601,6 +601,16 @@ test "so is a second --fold, even in the same row" with scenarios {
   })
 }
 
+test "the help doesn't offer a second --fold" with scenarios {
+  with_tool(() => {
+    help = run_command(each("--help", "-h"))
+    expect (help.exit_code, help.stderr) == (0, "")
+    expect help.stdout.lines().has(
+      "  --fold ROW            move this loom row's joins one row lower, where --max-slit allows"
+    )
+  })
+}
+
 test "any other option may be repeated, and its last value is used" with scenarios {
   first = "--cell-width 9 --cell-height 9 --max-slit 9 --unit cm --format words --loom sideways"
   last = "{sizes} --unit mm --format letters --loom upright --from-back --fold 2 flag.txt"
