@@ -24,6 +24,7 @@ None.
 12. With a fold, the joins are in the same places in the cloth whichever side I face.
 13. With a fold, the sheet says how many of its table's joins are in the fold's row, whenever there
     are any.
+14. No fold that I name is silently dropped.
 
 ## Other rules
 - A slit that's longer than the limit counts in full, and one of exactly the limit stays open.
@@ -59,6 +60,7 @@ None.
   last line.
 - ROW is from 1 to the last row on the loom, in the direction that's woven, and needs `--loom`. A
   mistake in the design is reported before a ROW that's above the last row.
+- If an option other than `--fold` is repeated, its last value is used.
 - The line that names the fold writes the row as the table does, with no commas. The count of joins
   that stay has them, as in "1,001 joins stay".
 - `--from-back` swaps left and right on the sheet, and moves no join in the cloth.

@@ -23,7 +23,8 @@ data Options {
   folds: List<sheet.Fold>,  // move this loom row's joins one row lower, where --max-slit allows
 }
   where loom is not none or not from_back, "--from-back needs --loom",
-    loom is not none or folds.is_empty(), "--fold needs --loom"
+    loom is not none or folds.is_empty(), "--fold needs --loom",
+    folds.size <= 1, "can only be given once"
 
 Options is cli.Cli {
   design as "FILE",
@@ -36,7 +37,7 @@ Options is cli.Cli {
   folds as "--fold ROW"
 }
 
-fn Options.fold(self) -> sheet.Fold? { @folds.last() }
+fn Options.fold(self) -> sheet.Fold? { @folds.first() }
 
 fn main() -> u8 {
   options = cli.read<Options>("slits", prints_help: false) catch e {

@@ -597,7 +597,7 @@ test "so is a second --fold, even in the same row" with scenarios {
     expect run_command(
       "--cell-width 1 --cell-height 1 --max-slit 3 {options}",
       input: "AB\n".repeat(12),
-    ) == refusal(2, "--fold can only be given once (see --help)")
+    ) == refusal(2, "--fold: can only be given once (see --help)")
   })
 }
 
