@@ -57,6 +57,27 @@ test "an emoji keeps the unseen characters that make it what it is" {
   expect numbered("❤\u{fe0f}\u{200d}🔥❤\u{200d}🔥❤🔥") == "0012"
 }
 
+test "a swatch is a cell of its own, unless it follows an emoji that takes a skin tone" {
+  format = each(none, some(Format.letters))
+  expect numbered("🏻🏻🏿🏿", format) == "0011"
+  expect numbered("🟦🏽🏽🟦", format) == "0110"
+  expect numbered("👍🏽🏽👍A🏽", format) == "01231"
+  expect numbered("☝\u{fe0f}🏽☝🏽☝", format) == "001"
+  expect numbered("👩🏽\u{200d}🌾👩🏽🌾🏽", format) == "0123"
+  expect numbered("🟦\u{200d}🏽\u{200d}🟦🏽", format) == "0101"
+}
+
+test "a zero-width space keeps a swatch from a hand, and two boxed letters from being a flag" {
+  expect numbered("👍\u{200b}🏽👍🏽🏽") == "0121"
+  expect numbered("🇦\u{200b}🇧") == "01"
+  expect numbered("🇦\u{200b}🇫🇷\u{200b}🇫🇷") == "011"
+}
+
+test "but it's still ignored inside a word or a spreadsheet's name" {
+  name = each("👍\u{200b}🏽", "🇫\u{200b}🇷", "👩\u{200b}🏽\u{200d}🌾", "🟦\u{200b}🏽")
+  expect numbered("{name}{each(" ", ",", "\t")}{name.replace("\u{200b}", "")}") == "00"
+}
+
 test "a design has to be a rectangle of cells" {
   expect read(each("", "\n \n", "\u{feff}", "\u{a0}")) fails :no_cells
   expect read("AB\n\nABA") fails :uneven_row(3, 3, 2)

@@ -388,6 +388,54 @@ test "a sheet with no joins still gives the longest opening" with scenarios {
   )
 }
 
+test "skin-tone swatches get the report that letters would" with scenarios {
+  command = "--cell-width 1 --cell-height 1 --max-slit 1"
+  with_tool(() => {
+    expect run_command(command, input: "🏻🏻🏿🏿\n".repeat(3)) == CommandResult {
+      stdout: """
+        Design: 4 columns by 3 rows, 4 mm wide and 3 mm high.
+        Slits longer than 1 mm need closing.
+        Positions count from the top left of the design as it's drawn.
+
+        Upright (vertical slits): 1 slit to close, 3 mm in all.
+        Between columns  Rows    From left  From top  Length
+        2 and 3          1 to 3       2 mm      0 mm    3 mm
+
+        Sideways (horizontal slits): nothing to close.
+
+        Recommendation: weave sideways, which has 3 mm less to close.
+
+        """,
+    }
+  })
+}
+
+test "a sheet has a column for each emoji that's seen apart" with scenarios {
+  expect_sheet(
+    "--cell-width 1 --cell-height 1 --max-slit 1 --format letters --loom upright",
+    "🟦🏽🏽👍🏽👍\u{200b}🏽🇫🇷🇦\u{200b}🇧\n".repeat(2),
+    """
+      Design: 9 columns by 2 rows, 9 mm wide and 2 mm high.
+      Weave upright, from the front: 9 columns by 2 rows on the loom.
+      Start at the design's bottom edge, with its left edge on your left.
+
+      7 joins in 7 slits.
+      Row  Between columns  From left  From bottom  Colors
+      2    1 and 2               1 mm         1 mm  🟦 and 🏽
+      2    3 and 4               3 mm         1 mm  🏽 and 👍🏽
+      2    4 and 5               4 mm         1 mm  👍🏽 and 👍
+      2    5 and 6               5 mm         1 mm  👍 and 🏽
+      2    6 and 7               6 mm         1 mm  🏽 and 🇫🇷
+      2    7 and 8               7 mm         1 mm  🇫🇷 and 🇦
+      2    8 and 9               8 mm         1 mm  🇦 and 🇧
+
+      The longest opening left is 1 mm.
+      Woven sideways, it would need 0 joins.
+
+      """,
+  )
+}
+
 test "an unknown direction is a wrong option, and so is --from-back without --loom" with scenarios {
   with_tool(() => {
     expect run_command("{five_by_four} --max-slit 10 --from-back", input: "AB\nAB\nAB\n")
