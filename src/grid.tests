@@ -268,6 +268,74 @@ fn expect_as_drawn(design: Design, sketch: Sketch) {
   expect colors.map(color => colors.find(color)) == yarns.map(yarn => yarns.find(yarn))
 }
 
+// A space that can't be seen has to follow an open end, if what comes next would join it.
+type OpenEnd = closed | takes_tone | half_flag
+
+table Glyph     | text: Str      | end: OpenEnd {
+  letter        | "A"            | :closed
+  accented      | "\u{e9}"       | :closed
+  square        | "🟦"           | :closed
+  light_swatch  | "🏻"           | :closed
+  medium_swatch | "🏽"           | :closed
+  dark_swatch   | "🏿"           | :closed
+  hand          | "👍"           | :takes_tone
+  pointer       | "☝"            | :takes_tone
+  toned_hand    | "👍🏽"           | :closed
+  farmer        | "👩\u{200d}🌾" | :closed
+  toned_farmer  | "👩🏿\u{200d}🌾" | :closed
+  family        | "👩\u{200d}👦" | :takes_tone
+  boxed_a       | "🇦"            | :half_flag
+  boxed_z       | "🇿"            | :half_flag
+  flag          | "🇫🇷"           | :closed
+  england       | "🏴\u{e0067}\u{e0062}\u{e0065}\u{e006e}\u{e0067}\u{e007f}" | :closed
+}
+
+fn Glyph.would_join(self, next: Glyph) -> Bool {
+  match @end {
+    :closed => false
+    :takes_tone => next is :light_swatch | :medium_swatch | :dark_swatch
+    :half_flag => next is :boxed_a | :boxed_z | :flag
+  }
+}
+
+// A joiner or a tag may be part of an emoji, and the others never are.
+type Stray = Unseen where it is not :joiner | :tag
+
+test "any letters and emoji side by side read back as the cells that are seen" (
+  first: Glyph,
+  rest: List<(Stray, Stray, Glyph)>,
+) {
+  var row = Text(first.text), seen: List<Text> = [first.text], last = first
+  for (before, after, glyph) in rest {
+    parting = if last.would_join(glyph) { "\u{200b}" } else { "" }
+    row.add("{before.text}{parting}{after.text}{glyph.text}")
+    seen.push(glyph.text)
+    last = glyph
+  }
+
+  expect names("{row}\n{row}") == seen + seen
+}
+
+test "a swatch joins just those emoji that Unicode says take a skin tone" {
+  bases = code_points("Emoji_Modifier_Base")
+  expect bases.size > 100
+  for c in code_points("Emoji") {
+    expect numbered("{c}🏽").size == if bases.has(c) { 1 } else { 2 }
+  }
+}
+
+fn code_points(property: Str) -> List<Char> {
+  ranges = unicode.property_ranges(property) else panic("Unicode has this property")
+  var found = List<Char>()
+  for ends in ranges.chunks(2) {
+    for code in ends[0]..=ends[1] {
+      found.push(Char.of(u32(code)) else panic("it's a character"))
+    }
+  }
+
+  found
+}
+
 test "a row with a cell too many or too few is refused, by its line" (
   sketch: Sketch,
   pick: u8,
