@@ -47,6 +47,8 @@ None.
 - Characters that can't be seen are ignored, such as a byte-order mark, a zero-width space or a
   variation selector. So an emoji's text and picture styles are one color. A joiner or a tag inside
   a character is kept, as in a joined emoji or a flag.
+- Only a zero-width space keeps a swatch from a hand, or two boxed letters apart, and no other unseen
+  character does. It does so only in `letters`, and is ignored in a word or a spreadsheet's name.
 - A joiner (U+200D) or a tag (U+E0020 to U+E007F) between a letter and its accent is kept too. So
   `e`, U+200D and U+0301 isn't the same color as U+00E9, and they get a slit.
 - A control character, other than a tab or a line break, is refused.

@@ -2,6 +2,7 @@
 import csv
 import unicode
 import ./design { Design }
+import ./emoji
 import ./palette { Color, Palette }
 import ./plain_text { normalized }
 import ./separators
@@ -98,8 +99,8 @@ spec fn makes_sense(lines: [Str], layout: Layout) -> Bool {
 // Guesses the format if none is given.
 pub fn read(bytes: [u8], format: Format? = none) -> Design {
   claim if bytes.utf8() is some(input) {
-    written = normalized(input).lines()
-    if choose_layout(written, format) returns divided_by {
+    if choose_layout(normalized(input).lines(), format) returns divided_by {
+      written = normalized(with_letters_apart(input, divided_by)).lines()
       succeeds == makes_sense(written, divided_by)
         and if succeeds { is_as_written(result, written, divided_by) }
     } else {
@@ -118,17 +119,17 @@ pub fn read(bytes: [u8], format: Format? = none) -> Design {
 
   raw = bytes.utf8() else fail Problem.not_text
   text = normalized(raw)
-  lines = text.lines()
-  layout = choose_layout(lines, format)
+  layout = choose_layout(text.lines(), format)
 
-  // A guess lets a leading space through only if no line is a row, and read_lines refuses that.
-  prove if format is none
-      and not separators.suggests_spreadsheet(lines)
-      and lines.any(begins_with_space) {
-    every line in lines { not is_written_row(line, layout) }
-  }
+  // Few designs need any spaces added, and the others needn't be normalized again.
+  spaced = with_letters_apart(raw, layout)
+  if spaced == raw { return read_lines(text.lines(), layout) }
+  read_lines(normalized(spaced).lines(), layout)
+}
 
-  read_lines(lines, layout)
+// This waits for the layout, since its spaces would sway the guess, or change a longer name.
+fn with_letters_apart(raw: Str, layout: Layout) -> Text {
+  if layout is :letters { emoji.spaced_apart(raw) } else { raw }
 }
 
 fn read_lines(lines: [Str], layout: Layout) -> Design {
@@ -194,19 +195,21 @@ table format_for(separator: csv.Separator) -> Format {
 
 fn guess_format(lines: [Str]) -> Format {
   claim if fails {
-    fails :leading_space(line_number)
-      and not separators.suggests_spreadsheet(lines)
-      and begins_with_space(lines[line_number - 1])
-      and every line in lines[..line_number - 1] { not begins_with_space(line) }
+    not separators.suggests_spreadsheet(lines)
+      and if lines.any(line => is_row(line, :letters)) {
+        fails :leading_space(line_number)
+          and begins_with_space(lines[line_number - 1])
+          and every line in lines[..line_number - 1] { not begins_with_space(line) }
+      } else {
+        fails :no_cells
+      }
   }
 
   if separators.suggests_spreadsheet(lines) { return :csv }
+  if not lines.any(line => is_row(line, :letters)) { fail Problem.no_cells }
 
-  // The space could be a margin or a background. Blank lines alone are refused later, as no cells.
-  if lines.find_where(begins_with_space) is some(index)
-      and lines.any(line => is_row(line, :letters)) {
-    fail Problem.leading_space(index + 1)
-  }
+  // The space could be a margin or a background.
+  if lines.find_where(begins_with_space) is some(index) { fail Problem.leading_space(index + 1) }
 
   if lines.any(line => unicode.words(line).size > 1) { :words } else { :letters }
 }

@@ -29,7 +29,7 @@ fn without_unseen(raw: Str) -> Text {
 }
 
 // The Hangul fillers are the only letters that Unicode calls ignorable. They take up a cell's room.
-fn is_unseen(c: Char) -> Bool { unicode.is_default_ignorable(c) and not unicode.is_letter(c) }
+pub fn is_unseen(c: Char) -> Bool { unicode.is_default_ignorable(c) and not unicode.is_letter(c) }
 
 fn is_tag(c: Char) -> Bool { c is '\u{e0020}'..='\u{e007f}' }
 

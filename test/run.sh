@@ -55,6 +55,15 @@ expect_line 'Upright (vertical slits): 999 slits to close, 83249.667 in in all.'
 expect_line '999 and 1000     1 to 1000  124.875 in      0 in  83.333 in'
 expect_line 'Sideways (horizontal slits): nothing to close.'
 
+# A million skin-tone swatches, in stripes that are two cells wide.
+awk 'BEGIN {
+  for (stripe = 0; stripe < 250; stripe++) row = row "🏻🏻🏿🏿"
+  for (line = 0; line < 1000; line++) print row
+}' > swatches
+"$PROGRAM" --cell-width 1 --cell-height 1 --max-slit 1 swatches > report
+expect_line 'Design: 1,000 columns by 1,000 rows, 1000 mm wide and 1000 mm high.'
+expect_line 'Upright (vertical slits): 499 slits to close, 499000 mm in all.'
+
 # A report that couldn't be written mustn't pass for a whole one.
 if [ -w /dev/full ]; then
   code=0
