@@ -115,6 +115,13 @@ test "a color keeps its name, as it's compared" {
     == ["dark red", "tan, \"pale\"", "red"]
 }
 
+test "a run of spaces inside a spreadsheet's name is one plain space, but a tab is kept" {
+  expect names("dark\u{a0}red,dark  red,\"dark \u{200b}\u{3000}red\"")
+    == ["dark red", "dark red", "dark red"]
+  expect names("a\tb,a\t\tb,a\u{a0} \t  b\na b,ab,A b")
+    == ["a\tb", "a\t\tb", "a \t b", "a b", "ab", "A b"]
+}
+
 test "a tab on either side of a comma or a semicolon is only padding" {
   divider = "{each("", "\t", "\t ")}{each(",", ";")}{each("", "\t", " \t")}"
   expect numbered("red{divider}blue\nblue{divider}red", each(none, some(Format.csv))) == "01/10"

@@ -436,6 +436,49 @@ test "a sheet has a column for each emoji that's seen apart" with scenarios {
   )
 }
 
+test "the kind and number of spaces in a name don't make a slit" with scenarios {
+  input = "dark red,dark\u{a0}red,dark  red\n".repeat(2)
+  with_tool(() => {
+    expect run_command("--cell-width 1 --cell-height 1 --max-slit 1", input: input)
+      == CommandResult {
+        stdout: """
+          Design: 3 columns by 2 rows, 3 mm wide and 2 mm high.
+          Slits longer than 1 mm need closing.
+          Positions count from the top left of the design as it's drawn.
+
+          Upright (vertical slits): nothing to close.
+
+          Sideways (horizontal slits): nothing to close.
+
+          Recommendation: it's a tie, with nothing to close either way.
+
+          """,
+      }
+  })
+}
+
+test "a sheet prints them as one plain space, and a capital or no space still differs"
+    with scenarios {
+  expect_sheet(
+    "--cell-width 1 --cell-height 1 --max-slit 1 --loom upright",
+    "dark red,\"dark \u{a0}red\",Dark\u{2009}red,darkred\n".repeat(2),
+    """
+      Design: 4 columns by 2 rows, 4 mm wide and 2 mm high.
+      Weave upright, from the front: 4 columns by 2 rows on the loom.
+      Start at the design's bottom edge, with its left edge on your left.
+
+      2 joins in 2 slits.
+      Row  Between columns  From left  From bottom  Colors
+      2    2 and 3               2 mm         1 mm  dark red and Dark red
+      2    3 and 4               3 mm         1 mm  Dark red and darkred
+
+      The longest opening left is 1 mm.
+      Woven sideways, it would need 0 joins.
+
+      """,
+  )
+}
+
 test "an unknown direction is a wrong option, and so is --from-back without --loom" with scenarios {
   with_tool(() => {
     expect run_command("{five_by_four} --max-slit 10 --from-back", input: "AB\nAB\nAB\n")
