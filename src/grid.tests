@@ -1,4 +1,4 @@
-import ./sketches { Sketch, Unseen, spaces }
+import ./sketches { Gap, Sketch, Unseen, spaces }
 
 // Writes a design back as color numbers, with a slash between rows.
 fn numbered(text: Str, format: Format? = none) -> Text {
@@ -444,4 +444,32 @@ test "so is every text of three such characters" {
       }
     }
   }
+}
+
+// Each word may have a gap before it, which is written as it was drawn, or as one plain space.
+fn text_with_gaps(rest: [(Gap?, u8)], as_drawn: Bool) -> Text {
+  words = ["dark", "red", "\"", "\"\"", ",", ";", "\t", "\n", "\u{301}", "\u{200d}", "🏽"]
+  var text = "dark"
+  for (gap, pick) in rest {
+    if gap is some(run) {
+      text.add(if as_drawn { run.text() } else { " " })
+    }
+
+    text.add(words[Int(pick) % words.size])
+  }
+
+  text
+}
+
+fn names_or_refusal(text: Str, format: Format?) -> Text {
+  design = read(text, format) catch problem { return problem.message() }
+  "{design.rows.map(row => row.map(color => Text(design.palette.name_of(color))))}"
+}
+
+test "in any text, the kind and number of spaces in a run change neither a name nor a refusal" (
+  rest: List<(Gap?, u8)>,
+  format: Format?,
+) {
+  expect names_or_refusal(text_with_gaps(rest, as_drawn: true), format)
+    == names_or_refusal(text_with_gaps(rest, as_drawn: false), format)
 }

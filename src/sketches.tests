@@ -12,7 +12,7 @@ pub table Yarn | letter: Str | word: Str   | phrase: Str {
   padded_one   | "0"         | "01"        | "01"
   hash         | "#"         | "#fff"      | "#fff"
   joined       | "👩‍🌾"        | "darkred"   | "darkred"
-  spaced       | "👩"        | "dark_red"  | "dark  red"
+  spaced       | "👩"        | "dark_red"  | "dark_red"
   quoted       | "\""        | "\"red\""   | "\"dark\" red"
   with_comma   | "🇸🇪"        | "red/tan"   | "255,0,0"
   with_semi    | "/"         | "red|tan"   | "red; tan"
@@ -54,7 +54,26 @@ pub const spaces = "\t \u{a0}\u{1680}\u{202f}\u{205f}\u{3000}"
   + "\u{2000}\u{2001}\u{2002}\u{2003}\u{2004}\u{2005}\u{2006}\u{2007}\u{2008}\u{2009}\u{200a}"
 
 // All but the pick are ways to write a cell that mustn't change its color.
-pub data Cell { pick: u8, is_padded: Bool, is_quoted: Bool, is_decomposed: Bool, unseen: Unseen }
+pub data Cell {
+  pick: u8,
+  is_padded: Bool,
+  is_quoted: Bool,
+  is_decomposed: Bool,
+  unseen: Unseen,
+  gap: Gap,
+}
+
+// What's written between a name's words: a run of one kind of space, and perhaps one of another.
+pub data Gap { kind: u8, count: GapSize, last_kind: u8? }
+
+pub type GapSize = Int where 1 <= it <= 3
+
+pub fn Gap.text(self) -> Text {
+  kinds = spaces.char_list().filter(c => c != '\t')
+  var run = "{kinds[Int(@kind) % kinds.size]}".repeat(@count)
+  if @last_kind is some(kind) { run.push_char(kinds[Int(kind) % kinds.size]) }
+  run
+}
 
 pub type Side = Int where 1 <= it <= 12
 
@@ -126,7 +145,7 @@ pub fn Sketch.written_cells(self) -> List<List<Text>> {
 
 fn Sketch.written_cell(self, row: Int, column: Int) -> Text {
   cell = @cells[row][column]
-  var name = @name_of(@yarn_at(row, column))
+  var name = @name_of(@yarn_at(row, column)).replace(" ", cell.gap.text())
   if cell.is_decomposed { name = name.replace("\u{e9}", "e\u{301}") }
 
   // A joiner between two emoji does show, since it makes them one.
