@@ -25,13 +25,15 @@ None.
 13. With a fold, the sheet says how many of its table's joins are in the fold's row, whenever there
     are any.
 14. No fold that I name is silently dropped.
+15. Changing only the kind or number of spaces between a spreadsheet name's words never changes the
+    answer.
 
 ## Other rules
 - A slit that's longer than the limit counts in full, and one of exactly the limit stays open.
 - Each step of a diagonal is a slit of its own. Slits on different boundaries are never joined.
 - The format is guessed unless it's named, even though the guess misreads what README.md lists.
 - Colors match only if they're spelled the same, so `R` and `r` differ. Two Unicode encodings of the
-  same accented letter match.
+  same accented letter match, and so do any two runs of spaces in a spreadsheet's name.
 - In `letters`, a cell is what a person sees as one character, such as an emoji.
 - The refusal of a line that begins with a space names the first such line, and comes before any
   complaint about uneven rows or control characters. But a text of blank lines has "no cells".
@@ -70,5 +72,7 @@ None.
   a tie.
 - A sheet names colors as they're compared: with no quotes, padding or ignored characters. A tab
   inside a name is printed as a tab.
+- A zero-width space is ignored in a name, and isn't one of its spaces. So `dark`, U+200B and `red`
+  is `darkred`.
 - A sheet's count of slits is of those that get a join. Its longest opening is of all slits, and is
   0 if there's none.

@@ -4,7 +4,7 @@ import unicode
 import ./design { Design }
 import ./emoji
 import ./palette { Color, Palette }
-import ./plain_text { normalized }
+import ./plain_text { normalized, single_spaced }
 import ./separators
 
 // How a line is divided into cells: `RRB`, `red red blue` or `dark red,dark red,blue`. The last
@@ -226,8 +226,8 @@ fn names_in(line: Str, layout: Layout) -> List<Text> {
   match layout {
     :letters => letters(line)
     :words => unicode.words(line).map(word => Text(word))
-    :csv(separator) =>
-      csv.rows(line, separator).flat_map(row => row.map(cell => Text(unicode.trim(cell))))
+    :csv(separator) => csv.rows(single_spaced(line), separator)
+      .flat_map(row => row.map(cell => Text(unicode.trim(cell))))
   }
 }
 

@@ -14,6 +14,20 @@ pub fn normalized(raw: Str) -> Text {
   text
 }
 
+// Each run of spaces of any kind becomes one plain space. A tab isn't one of them, and stays.
+pub fn single_spaced(line: Str) -> Text {
+  if line.is_ascii() and not line.contains("  ") { return line }  // Most are, and this is quicker.
+
+  var text = "", follows_space = false
+  for c in line.chars {
+    is_space = c.is_space() and c != '\t'
+    if not is_space { text.push_char(c) } else if not follows_space { text.push(' ') }
+    follows_space = is_space
+  }
+
+  text
+}
+
 // Joiners and tags stay where they make an emoji: a joiner goes between its parts, and tags after
 // a black flag say whose flag it is.
 fn without_unseen(raw: Str) -> Text {
