@@ -15,7 +15,8 @@ None.
 6. The report is about the design that I wrote: the same rows and columns, and the same color just
    where the names are the same.
 7. If I name no format, a design of letters or words with a line that begins with a space or a tab
-   never gets a report.
+   never gets a report, unless it's taken for a spreadsheet, as README.md's table of guesses says.
+   A row such as `<SPACE><SPACE>RR<TAB>RR` can't be told from one.
 8. Once I've made a loom sheet's joins, no opening is longer than my limit, and no fewer joins would
    do.
 9. Each join is listed once, and lies on a slit that the report lists for that direction.

@@ -201,6 +201,10 @@ test "so may it with any other space, even behind a character that can't be seen
   expect read("{margin}\n{margin}") fails :no_cells
 }
 
+test "letters with a margin are read as a spreadsheet if they can't be told from one" {
+  expect numbered("  RR\tRR\n  RR\tRR\n") == "00/00"
+}
+
 test "a line of tabs is blank where tabs don't divide the cells" {
   expect numbered(each("a,b\n\t\nb,a", "a;b\n\t\nb;a")) == "01/10"
   expect numbered("a b\n\t\nb a", :words) == "01/10"
