@@ -58,11 +58,12 @@ fn run(options: Options) -> u8 {
     max_slit: options.max_slit,
   }
 
+  spec faced = if options.from_back { loom.Side.back } else { loom.Side.front }
+
   // Success means that it printed the sheet or the report for this input and these options, and
   // nothing else.
   claim if result == 0 {
     any io.Reader.read_all(_, _) returned input {
-      faced: loom.Side = if options.from_back { :back } else { :front }
       grid.read(input, options.format) returns written
         and if options.loom is some(asked) {
           sheet.text(written, given, options.unit, asked, faced, options.fold()) returns wording
@@ -73,9 +74,16 @@ fn run(options: Options) -> u8 {
     }
   }
 
-  // No fold that's named is dropped: each is the one that the sheet above was made for.
-  claim if result == 0 {
-    every named in options.folds { options.loom is not none and options.fold() == named }
+  // No fold that's named is dropped: what's printed is the sheet for it.
+  claim every named in options.folds {
+    if result == 0 {
+      any io.Reader.read_all(_, _) returned input {
+        options.loom is some(asked)
+          and grid.read(input, options.format) returns written
+          and sheet.text(written, given, options.unit, asked, faced, named) returns wording
+          and io.printed() == wording.bytes
+      }
+    }
   }
 
   // A design that's read gets its output, unless that can't be written or the fold is above the
