@@ -50,8 +50,8 @@ None.
 - Characters that can't be seen are ignored, such as a byte-order mark, a zero-width space or a
   variation selector. So an emoji's text and picture styles are one color. A joiner or a tag inside
   a character is kept, as in a joined emoji or a flag.
-- Only a zero-width space keeps a swatch from a hand, or two boxed letters apart, and no other unseen
-  character does. It does so only in `letters`, and is ignored in a word or a spreadsheet's name.
+- Of those characters, only a zero-width space keeps a swatch from a hand, or two boxed letters
+  apart, and only in `letters`. In a word or a spreadsheet's name it's ignored, and isn't a space.
 - A joiner (U+200D) or a tag (U+E0020 to U+E007F) between a letter and its accent is kept too. So
   `e`, U+200D and U+0301 isn't the same color as U+00E9, and they get a slit.
 - A control character, other than a tab or a line break, is refused.
@@ -73,7 +73,5 @@ None.
   a tie.
 - A sheet names colors as they're compared: with no quotes, padding or ignored characters. A tab
   inside a name is printed as a tab.
-- A zero-width space is ignored in a name, and isn't one of its spaces. So `dark`, U+200B and `red`
-  is `darkred`.
 - A sheet's count of slits is of those that get a join. Its longest opening is of all slits, and is
   0 if there's none.
