@@ -26,6 +26,11 @@ test "a word processor's line break ends a row" {
   expect numbered(each("AB\u{2028}BA", "AB\u{b}BA")) == "01/10"
 }
 
+test "CR LF is one line break, even with an unseen character inside it" {
+  expect read("AB\r{each(Unseen.all).text}\nA") fails :uneven_row(2, 1, 2)
+  expect read(each("AB\r\r\nA", "AB\r\n\nA", "AB\n\rA")) fails :uneven_row(3, 1, 2)
+}
+
 test "a byte-order mark is ignored on any line, as when two files are joined" {
   expect numbered(each("ab\n\u{feff}ab", "a b\n\u{feff}a b", "a,b\n\u{feff}a,b")) == "01/01"
   expect numbered(each("ab\n\u{feff}\nab", "a,b\n\u{feff}\na,b")) == "01/01"

@@ -142,7 +142,7 @@ test "a bad design is refused, with no report" with scenarios {
       == refusal(1, "line 2 has no color in column 1")
     expect run_command(sizes, input: "a,b\n\n\"a,b\n")
       == refusal(1, "line 3 isn't valid CSV: a quote isn't closed")
-    expect run_command(sizes, input: "255,0,0\t0,0,255\n") == refusal(
+    expect run_command(sizes, input: "255,0,0\t0,0,255\n".repeat(each(1, 2))) == refusal(
       1,
       "every row has both commas and tabs, so say which divide the cells, with "
         + "--format commas or --format tabs",
@@ -715,7 +715,139 @@ test "a mistake in the design comes before a fold that's above its last row" wit
   with_tool(() => {
     expect run_command("{sizes} --loom upright --fold 9", input: "AB\nA\n")
       == refusal(1, "line 2 has 1 cell, but the first row has 2")
+    expect run_command("{sizes} --loom upright --fold 9", input: "AB\n\nA\n")
+      == refusal(1, "line 3 has 1 cell, but the first row has 2")
   })
+}
+
+test "the tree gets the report that README.md shows" with scenarios {
+  expect_sheet("{five_by_four} --max-slit 10", tree, """
+    Design: 8 columns by 7 rows, 40 mm wide and 28 mm high.
+    Slits longer than 10 mm need closing.
+    Positions count from the top left of the design as it's drawn.
+
+    Upright (vertical slits): 2 slits to close, 24 mm in all.
+    Between columns  Rows    From left  From top  Length
+    3 and 4          4 to 6      15 mm     12 mm   12 mm
+    5 and 6          4 to 6      25 mm     12 mm   12 mm
+
+    Sideways (horizontal slits): 2 slits to close, 70 mm in all.
+    Between rows  Columns  From left  From top  Length
+    3 and 4       2 to 7        5 mm     12 mm   30 mm
+    6 and 7       1 to 8        0 mm     24 mm   40 mm
+
+    Recommendation: weave upright, which has 46 mm less to close.
+
+    """)
+}
+
+test "totals that are equal only in exact decimals are a tie" with scenarios {
+  expect_sheet(
+    "--cell-width 0.1 --cell-height 0.15 --max-slit 0 --unit cm",
+    "ABB\nBAA\n",
+    """
+      Design: 3 columns by 2 rows, 0.3 cm wide and 0.3 cm high.
+      Slits longer than 0 cm need closing.
+      Positions count from the top left of the design as it's drawn.
+
+      Upright (vertical slits): 1 slit to close, 0.3 cm in all.
+      Between columns  Rows    From left  From top  Length
+      1 and 2          1 to 2     0.1 cm      0 cm  0.3 cm
+
+      Sideways (horizontal slits): 1 slit to close, 0.3 cm in all.
+      Between rows  Columns  From left  From top  Length
+      1 and 2       1 to 3        0 cm   0.15 cm  0.3 cm
+
+      Recommendation: it's a tie, with 0.3 cm to close either way.
+
+      """,
+  )
+}
+
+test "with --format tabs, a comma can be a color" with scenarios {
+  expect_sheet(
+    "--cell-width 1 --cell-height 1 --max-slit 1 --format tabs",
+    ".\t,\t.\n".repeat(2),
+    """
+      Design: 3 columns by 2 rows, 3 mm wide and 2 mm high.
+      Slits longer than 1 mm need closing.
+      Positions count from the top left of the design as it's drawn.
+
+      Upright (vertical slits): 2 slits to close, 4 mm in all.
+      Between columns  Rows    From left  From top  Length
+      1 and 2          1 to 2       1 mm      0 mm    2 mm
+      2 and 3          1 to 2       2 mm      0 mm    2 mm
+
+      Sideways (horizontal slits): nothing to close.
+
+      Recommendation: weave sideways, which has 4 mm less to close.
+
+      """,
+  )
+}
+
+test "a repeated limit and direction give the sheet for their last values" with scenarios {
+  expect_sheet(
+    "--max-slit 9 --loom sideways --cell-width 2 --cell-height 1 "
+      + "--max-slit 2 --loom upright --fold 2 -",
+    "AB\nAB\nAB\n",
+    """
+      Design: 2 columns by 3 rows, 4 mm wide and 3 mm high.
+      Weave upright, from the front: 2 columns by 3 rows on the loom.
+      Start at the design's bottom edge, with its left edge on your left.
+      The fold is in row 2.
+
+      1 join in 1 slit.
+      Row  Between columns  From left  From bottom  Colors
+      1    1 and 2               2 mm         0 mm  A and B
+
+      The longest opening left is 2 mm.
+      Woven sideways, it would need 0 joins.
+
+      """,
+  )
+}
+
+test "emoji are seen apart among a byte-order mark, accents and CR line ends" with scenarios {
+  expect_sheet(
+    "--cell-width 1 --cell-height 1 --max-slit 0 --loom upright",
+    "\u{feff}🏽e\u{301}\u{e9}\r🏽👍\u{200b}🏽\r",
+    """
+      Design: 3 columns by 2 rows, 3 mm wide and 2 mm high.
+      Weave upright, from the front: 3 columns by 2 rows on the loom.
+      Start at the design's bottom edge, with its left edge on your left.
+
+      3 joins in 2 slits.
+      Row  Between columns  From left  From bottom  Colors
+      1    1 and 2               1 mm         0 mm  🏽 and 👍
+      1    2 and 3               2 mm         0 mm  👍 and 🏽
+      2    1 and 2               1 mm         1 mm  🏽 and \u{e9}
+
+      The longest opening left is 0 mm.
+      Woven sideways, it would need 2 joins.
+
+      """,
+  )
+}
+
+test "emoji inside a word stay in one cell, whatever parts them as letters" with scenarios {
+  expect_sheet(
+    "--cell-width 1 --cell-height 1 --max-slit 1 --loom upright",
+    "👍\u{200b}🏽 👍🏽 🟦🏽\n".repeat(2),
+    """
+      Design: 3 columns by 2 rows, 3 mm wide and 2 mm high.
+      Weave upright, from the front: 3 columns by 2 rows on the loom.
+      Start at the design's bottom edge, with its left edge on your left.
+
+      1 join in 1 slit.
+      Row  Between columns  From left  From bottom  Colors
+      2    2 and 3               2 mm         1 mm  👍🏽 and 🟦🏽
+
+      The longest opening left is 1 mm.
+      Woven sideways, it would need 0 joins.
+
+      """,
+  )
 }
 
 type Few = Int where 1 <= it <= 5
