@@ -1,49 +1,13 @@
 // Reads a design from its text, which has one line for each row of cells.
 import csv
-import unicode
+import ./cells { ControlCharacter, Layout, is_row, names_in }
 import ./design { Design }
 import ./emoji
+import ./formats { Format, begins_with_space, choose_layout }
 import ./palette { Color, Palette }
-import ./plain_text { normalized, single_spaced }
+import ./plain_text { normalized }
+import ./problem { Problem }
 import ./separators
-
-// How a line is divided into cells: `RRB`, `red red blue` or `dark red,dark red,blue`. The last
-// three are spreadsheets, as `csv` is, and also say what the separator is.
-pub type Format = letters | words | csv | commas | semicolons | tabs
-
-// A format, with all that's needed to divide a line by it.
-type Layout = letters | words | csv(csv.Separator)
-
-pub type Problem =
-  | not_text
-  | no_cells
-  | unclear_separator(Format, Format)
-  | leading_space(line_number: Int)
-  | uneven_row(line_number: Int, cells: Int, expected: Int)
-  | empty_cell(line_number: Int, column: Int)
-  | bad_csv(line_number: Int, csv.ErrorKind)
-  | control_character(line_number: Int)
-
-type ControlCharacter {}
-
-pub fn Problem.message(self) -> Text {
-  match self {
-    :not_text => "the design isn't UTF-8 text"
-    :no_cells => "the design has no cells"
-    :unclear_separator(first, second) =>
-      "every row has both {first.name} and {second.name}, so say which divide the cells, with "
-        + "--format {first.name} or --format {second.name}"
-    :leading_space(line_number) =>
-      "line {line_number} begins with a space or a tab, so give the background a symbol such as "
-        + "\".\", or pass --format letters or --format words to ignore it"
-    :uneven_row(line_number, cells, expected) =>
-      "line {line_number} has {cells.with_noun("cell")}, but the first row has {expected}"
-    :empty_cell(line_number, column) => "line {line_number} has no color in column {column}"
-    :bad_csv(line_number, kind) => "line {line_number} isn't valid CSV: {kind.message()}"
-    :control_character(line_number) =>
-      "line {line_number} has a control character, so the design isn't plain UTF-8 text"
-  }
-}
 
 // Here and below, the test of a line's size is a formality, since a proof's strings have no limit.
 spec fn is_written_row(line: Str, layout: Layout) -> Bool {
@@ -166,72 +130,4 @@ fn read_lines(lines: [Str], layout: Layout) -> Design {
 
   if rows.is_empty() { fail Problem.no_cells }
   Design { rows, palette }
-}
-
-fn choose_layout(lines: [Str], format: Format?) -> Layout {
-  // Whatever the text, the weaver can get past this by naming the format.
-  claim if fails { format is none or format == :csv }
-  claim if fails {
-    fails :unclear_separator(_, _) or (format is none and guess_format(lines) fails _)
-  }
-
-  match format else guess_format(lines) {
-    :letters => :letters
-    :words => :words
-    :csv => :csv(separators.choose(lines) catch e {
-      fail Problem.unclear_separator(format_for(e.first), format_for(e.second))
-    })
-    :commas => :csv(',')
-    :semicolons => :csv(';')
-    :tabs => :csv('\t')
-  }
-}
-
-table format_for(separator: csv.Separator) -> Format {
-  ','  => :commas
-  ';'  => :semicolons
-  else => :tabs
-}
-
-fn guess_format(lines: [Str]) -> Format {
-  claim if fails {
-    not separators.suggests_spreadsheet(lines)
-      and if lines.any(line => is_row(line, :letters)) {
-        fails :leading_space(line_number)
-          and begins_with_space(lines[line_number - 1])
-          and every line in lines[..line_number - 1] { not begins_with_space(line) }
-      } else {
-        fails :no_cells
-      }
-  }
-
-  if separators.suggests_spreadsheet(lines) { return :csv }
-  if not lines.any(line => is_row(line, :letters)) { fail Problem.no_cells }
-
-  // The space could be a margin or a background.
-  if lines.find_where(begins_with_space) is some(index) { fail Problem.leading_space(index + 1) }
-
-  if lines.any(line => unicode.words(line).size > 1) { :words } else { :letters }
-}
-
-fn begins_with_space(line: Str) -> Bool { line.chars.first() is some(c) and c.is_space() }
-
-// Where tabs divide the cells, a line of tabs isn't blank: it's a row of empty cells.
-fn is_row(line: Str, layout: Layout) -> Bool {
-  not unicode.trim(line).is_empty() or (layout is :csv(separator) and line.has(separator))
-}
-
-fn names_in(line: Str, layout: Layout) -> List<Text> {
-  if line.chars.any(c => c != '\t' and unicode.category(c) == :control) { fail ControlCharacter {} }
-  match layout {
-    :letters => letters(line)
-    :words => unicode.words(line).map(word => Text(word))
-    :csv(separator) => csv.rows(single_spaced(line), separator)
-      .flat_map(row => row.map(cell => Text(unicode.trim(cell))))
-  }
-}
-
-// A letter is whatever a person sees as one character, such as an emoji. A space is never a color.
-fn letters(line: Str) -> List<Text> {
-  unicode.words(line).flat_map(word => unicode.graphemes(word).map(letter => Text(letter)))
 }

@@ -1,3 +1,4 @@
+import unicode
 import ./sketches { Gap, Sketch, Unseen, spaces }
 
 // Writes a design back as color numbers, with a slash between rows.

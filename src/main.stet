@@ -1,6 +1,7 @@
 import cli
 import io
 import system
+import ./formats { Format }
 import ./grid
 import ./lengths { CellSize, Limit }
 import ./loom
@@ -17,7 +18,7 @@ data Options {
   cell_height: CellSize,    // the height of a cell, as the design is drawn
   max_slit: Limit,          // the longest slit that you'll leave open
   unit: Unit = :mm,         // the unit of all three lengths
-  format: grid.Format?,     // how a row is divided into cells, which is otherwise guessed
+  format: Format?,          // how a row is divided into cells, which is otherwise guessed
   loom: loom.Choice?,       // print a sheet of where to join, for this direction, and no report
   from_back: Bool,          // write the loom sheet for facing the back of the cloth
   folds: List<sheet.Fold>,  // move this loom row's joins one row lower, where --max-slit allows
