@@ -2,6 +2,7 @@
 import csv
 import unicode
 import ./cells { Layout, is_row }
+import ./plain_text { Line }
 import ./problem { Problem }
 import ./separators
 
@@ -9,7 +10,7 @@ import ./separators
 // three are spreadsheets, as `csv` is, and also say what the separator is.
 pub type Format = letters | words | csv | commas | semicolons | tabs
 
-pub fn choose_layout(lines: [Str], format: Format?) -> Layout {
+pub fn choose_layout(lines: [Line], format: Format?) -> Layout {
   // Whatever the text, the weaver can get past this by naming the format.
   claim if fails { format is none or format == :csv }
   claim if fails {
@@ -34,7 +35,7 @@ table format_for(separator: csv.Separator) -> Format {
   else => :tabs
 }
 
-fn guess_format(lines: [Str]) -> Format {
+fn guess_format(lines: [Line]) -> Format {
   claim if fails {
     not separators.suggests_spreadsheet(lines)
       and if lines.any(line => is_row(line, :letters)) {
@@ -52,7 +53,7 @@ fn guess_format(lines: [Str]) -> Format {
   // The space could be a margin or a background.
   if lines.find_where(begins_with_space) is some(index) { fail Problem.leading_space(index + 1) }
 
-  if lines.any(line => unicode.words(line).size > 1) { :words } else { :letters }
+  if lines.any(line => unicode.words(line.text).size > 1) { :words } else { :letters }
 }
 
-pub fn begins_with_space(line: Str) -> Bool { line.chars.first() is some(c) and c.is_space() }
+pub fn begins_with_space(line: Line) -> Bool { line.text.chars.first() is some(c) and c.is_space() }

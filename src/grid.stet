@@ -2,36 +2,30 @@
 import csv
 import ./cells { ControlCharacter, Layout, is_row, names_in }
 import ./design { Design }
-import ./emoji
 import ./formats { Format, begins_with_space, choose_layout }
 import ./palette { Color, Palette }
-import ./plain_text { normalized }
+import ./plain_text { Line, lines_of }
 import ./problem { Problem }
 import ./separators
 
-// Here and below, the test of a line's size is a formality, since a proof's strings have no limit.
-spec fn is_written_row(line: Str, layout: Layout) -> Bool {
-  line.size <= Size.max_items() and is_row(line, layout)
-}
-
 // The positions of the lines that are rows.
-spec fn row_lines(lines: [Str], layout: Layout) -> [Int] {
+spec fn row_lines(lines: [Line], layout: Layout) -> [Int] {
   claim every at in result { 0 <= at < lines.size }
-  claim every at, line in lines { result.has(at) == is_written_row(line, layout) }
+  claim every at, line in lines { result.has(at) == is_row(line, layout) }
 
   line = lines.last() else return []
   above = row_lines(lines[..lines.size - 1], layout)
-  if is_written_row(line, layout) { above + [lines.size - 1] } else { above }
+  if is_row(line, layout) { above + [lines.size - 1] } else { above }
 }
 
 // A line that can't be divided has no names.
-spec fn written_names(line: Str, layout: Layout) -> [Text] {
-  if line.size <= Size.max_items() and names_in(line, layout) returns names { names } else { [] }
+spec fn written_names(line: Line, layout: Layout) -> [Text] {
+  if names_in(line, layout) returns names { names } else { [] }
 }
 
 // The design has the rows that were written, in order, and a cell for each of their names. Any two
 // cells have the same color just when their names are the same, and the palette has those names.
-spec fn is_as_written(design: Design, lines: [Str], layout: Layout) -> Bool {
+spec fn is_as_written(design: Design, lines: [Line], layout: Layout) -> Bool {
   written = row_lines(lines, layout)
   design.rows.size == written.size
     and (every row, at in written {
@@ -50,7 +44,7 @@ spec fn is_as_written(design: Design, lines: [Str], layout: Layout) -> Bool {
 }
 
 // There's at least one row, all have the same number of cells, and every cell has a name.
-spec fn makes_sense(lines: [Str], layout: Layout) -> Bool {
+spec fn makes_sense(lines: [Line], layout: Layout) -> Bool {
   written = row_lines(lines, layout)
   written.size > 0 and every at in written {
     names = written_names(lines[at], layout)
@@ -63,8 +57,8 @@ spec fn makes_sense(lines: [Str], layout: Layout) -> Bool {
 // Guesses the format if none is given.
 pub fn read(bytes: [u8], format: Format? = none) -> Design {
   claim if bytes.utf8() is some(input) {
-    if choose_layout(normalized(input).lines(), format) returns divided_by {
-      written = normalized(with_letters_apart(input, divided_by)).lines()
+    written = lines_of(input)
+    if choose_layout(written, format) returns divided_by {
       succeeds == makes_sense(written, divided_by)
         and if succeeds { is_as_written(result, written, divided_by) }
     } else {
@@ -76,27 +70,17 @@ pub fn read(bytes: [u8], format: Format? = none) -> Design {
 
   // A guess never takes what may be a background for a margin, unless it finds a spreadsheet.
   claim if format is none and succeeds and bytes.utf8() is some(input) {
-    written = normalized(input).lines()
+    written = lines_of(input)
     separators.suggests_spreadsheet(written)
       or every line in written { not begins_with_space(line) }
   }
 
-  raw = bytes.utf8() else fail Problem.not_text
-  text = normalized(raw)
-  layout = choose_layout(text.lines(), format)
-
-  // Few designs need any spaces added, and the others needn't be normalized again.
-  spaced = with_letters_apart(raw, layout)
-  if spaced == raw { return read_lines(text.lines(), layout) }
-  read_lines(normalized(spaced).lines(), layout)
+  text = bytes.utf8() else fail Problem.not_text
+  lines = lines_of(text)
+  read_lines(lines, choose_layout(lines, format))
 }
 
-// This waits for the layout, since its spaces would sway the guess, or change a longer name.
-fn with_letters_apart(raw: Str, layout: Layout) -> Text {
-  if layout is :letters { emoji.spaced_apart(raw) } else { raw }
-}
-
-fn read_lines(lines: [Str], layout: Layout) -> Design {
+fn read_lines(lines: [Line], layout: Layout) -> Design {
   claim succeeds == makes_sense(lines, layout)
   claim if succeeds { is_as_written(result, lines, layout) }
 

@@ -1,17 +1,43 @@
-// Evens out the differences in a design's text that a weaver can't see.
+// Divides a design's text into lines, and evens out the differences that a weaver can't see.
 import unicode
-
-// Besides LF, these are what Unicode counts as the end of a line. CR LF has to come before CR.
-const line_ends = ["\r\n", "\r", "\u{b}", "\u{c}", "\u{85}", "\u{2028}", "\u{2029}"]
 
 const joiner: Char = '\u{200d}'
 const black_flag = "\u{1f3f4}"
 
-// Lines end with LF, and an accented letter is one color however it's encoded.
+pub data Line {
+  raw: Str,    // as it was written, without its line break
+  text: Text,  // the same, normalized
+}
+
+// CR LF is one line break. If the text ends with a line break, its last line is empty.
+pub fn lines_of(input: Str) -> List<Line> {
+  var lines = List<Line>(), start: Size = 0, follows_cr = false
+  for (at, c) in unicode.char_indices(input) {
+    if is_line_break(c) {
+      if not (follows_cr and c == '\n') { lines.push(Line(input[start..at])) }
+      start = at + c.utf8_size()
+    }
+
+    follows_cr = c == '\r' or (follows_cr and is_unseen(c))
+  }
+
+  lines.push(Line(input[start..]))
+  lines
+}
+
+fn Line.new(raw: Str) -> Line { Line { raw, text: normalized(raw) } }
+
+// These are all that Unicode counts as the end of a line.
+fn is_line_break(c: Char) -> Bool {
+  c is '\n' | '\r' | '\u{b}' | '\u{c}' | '\u{85}' | '\u{2028}' | '\u{2029}'
+}
+
+// Unseen characters are dropped, and an accented letter is one color however it's encoded.
 pub fn normalized(raw: Str) -> Text {
-  var text = unicode.nfc(without_unseen(raw))
-  for line_end in line_ends { text = text.replace(line_end, "\n") }
-  text
+  // This runs on every line, and few need all of the work.
+  if raw.is_ascii() { return raw }
+  if not raw.chars.any(is_unseen) { return unicode.nfc(raw) }
+  unicode.nfc(without_unseen(raw))
 }
 
 // Each run of spaces of any kind becomes one plain space. A tab isn't one of them, and stays.
@@ -31,8 +57,16 @@ pub fn single_spaced(line: Str) -> Text {
 // Joiners and tags stay where they make an emoji: a joiner goes between its parts, and tags after
 // a black flag say whose flag it is.
 fn without_unseen(raw: Str) -> Text {
-  text = unicode.split_where(raw, c => is_unseen(c) and c != joiner and not is_tag(c)).join("")
+  var text = ""
+  text.reserve(raw.size)
+  for c in raw.chars {
+    if not is_unseen(c) or is_joiner_or_tag(c) { text.push_char(c) }
+  }
+
+  if not text.chars.any(is_joiner_or_tag) { return text }
+
   var seen = ""
+  seen.reserve(text.size)
   for letter in unicode.graphemes(text) {
     is_flag = letter.starts_with(black_flag)
     (kept, _) = unicode.split_suffix_where(letter, c => c == joiner or (is_tag(c) and not is_flag))
@@ -44,6 +78,8 @@ fn without_unseen(raw: Str) -> Text {
 
 // The Hangul fillers are the only letters that Unicode calls ignorable. They take up a cell's room.
 pub fn is_unseen(c: Char) -> Bool { unicode.is_default_ignorable(c) and not unicode.is_letter(c) }
+
+fn is_joiner_or_tag(c: Char) -> Bool { c == joiner or is_tag(c) }
 
 fn is_tag(c: Char) -> Bool { c is '\u{e0020}'..='\u{e007f}' }
 

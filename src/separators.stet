@@ -1,6 +1,7 @@
 // Works out what divides a spreadsheet's cells. Any of the three marks may also be part of a name.
 import csv
 import unicode
+import ./plain_text { Line }
 
 // Either of these could be the separator, so the weaver has to say which is.
 pub data Unclear { first: csv.Separator, second: csv.Separator }
@@ -9,25 +10,30 @@ pub data Unclear { first: csv.Separator, second: csv.Separator }
 const marks: List<csv.Separator> = [',', ';', '\t']
 
 // A tab at the end of a line may be just a margin, so it only counts if every row has a tab.
-pub fn suggests_spreadsheet(lines: [Str]) -> Bool {
-  marks.any(mark => lines.any(line => unicode.trim(line).has(mark))) or could_divide(lines, '\t')
+pub fn suggests_spreadsheet(lines: [Line]) -> Bool {
+  marks.any(mark => lines.any(line => unicode.trim(line.text).has(mark)))
+    or could_divide(lines, '\t')
 }
 
-pub fn choose(lines: [Str]) -> csv.Separator {
-  bare = lines.map(line => without_quoted_text(line))
-  match marks.filter(mark => could_divide(bare.map(line => line[..]), mark)) {
+pub fn choose(lines: [Line]) -> csv.Separator {
+  bare = lines.map(line => Line { raw: line.raw, text: without_quoted_text(line.text) })
+  match marks.filter(mark => could_divide(bare, mark)) {
     [only] => only
     [first, second, ..] => fail Unclear { first, second }
 
     // The sheet has just one column, or else a mistake that reading it will find.
-    [] => marks.first_where(mark => bare.any(line => line.has(mark))) else ','
+    [] => marks.first_where(mark => bare.any(line => line.text.has(mark))) else ','
   }
 }
 
 // A sheet with several columns has its separator on every row.
-fn could_divide(lines: [Str], mark: csv.Separator) -> Bool {
-  lines.all(line => line.has(mark) or unicode.trim(line).is_empty())
-    and lines.any(line => if mark == '\t' { has_dividing_tab(line) } else { line.has(mark) })
+fn could_divide(lines: [Line], mark: csv.Separator) -> Bool {
+  lines.all(line => line.text.has(mark) or unicode.trim(line.text).is_empty())
+    and lines.any(line => if mark == '\t' {
+      has_dividing_tab(line.text)
+    } else {
+      line.text.has(mark)
+    })
 }
 
 // A tab that indents a row, or is next to another mark, is only padding. One after the last name
