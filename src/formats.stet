@@ -38,20 +38,19 @@ table format_for(separator: csv.Separator) -> Format {
 fn guess_format(lines: [Line]) -> Format {
   claim if fails {
     not separators.suggests_spreadsheet(lines)
-      and if lines.any(line => is_row(line, :letters)) {
-        fails :leading_space(line_number)
-          and begins_with_space(lines[line_number - 1])
-          and every line in lines[..line_number - 1] { not begins_with_space(line) }
-      } else {
-        fails :no_cells
-      }
+      and lines.any(line => is_row(line, :letters))
+      and fails :leading_space(line_number)
+      and begins_with_space(lines[line_number - 1])
+      and every line in lines[..line_number - 1] { not begins_with_space(line) }
   }
 
   if separators.suggests_spreadsheet(lines) { return :csv }
-  if not lines.any(line => is_row(line, :letters)) { fail Problem.no_cells }
 
-  // The space could be a margin or a background.
-  if lines.find_where(begins_with_space) is some(index) { fail Problem.leading_space(index + 1) }
+  // The space could be a margin or a background, but in a blank text it's neither.
+  has_cells = lines.any(line => is_row(line, :letters))
+  if has_cells and lines.find_where(begins_with_space) is some(index) {
+    fail Problem.leading_space(index + 1)
+  }
 
   if lines.any(line => unicode.words(line.text).size > 1) { :words } else { :letters }
 }

@@ -75,6 +75,14 @@ pub fn read(bytes: [u8], format: Format? = none) -> Design {
       or every line in written { not begins_with_space(line) }
   }
 
+  // A blank text has no cells, even if its lines begin with spaces.
+  claim if format is none and bytes.utf8() is some(input) {
+    written = lines_of(input)
+    separators.suggests_spreadsheet(written)
+      or written.any(line => is_row(line, :letters))
+      or fails :no_cells
+  }
+
   text = bytes.utf8() else fail Problem.not_text
   lines = lines_of(text)
   read_lines(lines, choose_layout(lines, format))
@@ -83,6 +91,7 @@ pub fn read(bytes: [u8], format: Format? = none) -> Design {
 fn read_lines(lines: [Line], layout: Layout) -> Design {
   claim succeeds == makes_sense(lines, layout)
   claim if succeeds { is_as_written(result, lines, layout) }
+  claim lines.any(line => is_row(line, layout)) or fails :no_cells
 
   var palette = Palette(), rows = List<List<Color>>()
   for index, line in lines {
