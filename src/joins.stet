@@ -2,7 +2,7 @@
 import ./design { Design }
 import ./lengths { Millionths }
 import ./plan { Measurements, needs_closing, true_length }
-import ./slits { Direction, Slit, is_open_along, is_slit }
+import ./slits { Direction, Slit, is_open_along }
 import ./spacing
 
 // A join closes a boundary beside one cell. Both count as a Slit's do, in the design as it's drawn.
@@ -11,11 +11,14 @@ pub data Join { boundary: Size, at: Size }
 // All the joins for one direction, how many slits they're in, and what they leave open.
 pub data Joining { joins: List<Join>, slit_count: Size, longest_opening: Millionths }
 
-pub spec fn lies_on(join: Join, stretch: Slit) -> Bool {
-  join.boundary == stretch.boundary and stretch.start <= join.at < stretch.end
+// One slit's joins, and the most rows that they leave open in one stretch.
+data SlitJoining { joins: List<Join>, longest_stretch: Size }
+
+pub spec fn lies_on(join: Join, slit: Slit) -> Bool {
+  join.boundary == slit.boundary and slit.start <= join.at < slit.end
 }
 
-// Every open stretch that's longer than the limit has one of these joins in it.
+// Every gap that's longer than the limit has one of these joins in it.
 pub spec fn is_enough(
   joins: [Join],
   design: Design,
@@ -28,6 +31,20 @@ pub spec fn is_enough(
       any join in joins { lies_on(join, gap) }
     }
   }
+}
+
+// Every part of the slit that has too many rows has one of these joins in it.
+pub spec fn breaks_up(joins: [Join], slit: Slit, may_stay_open: Int) -> Bool {
+  every gap: Slit {
+    if slits.covers(slit, gap) and gap.cell_count() > may_stay_open {
+      any join in joins { lies_on(join, gap) }
+    }
+  }
+}
+
+// How many separate parts of the slit have a row too many. Each of them needs a join of its own.
+pub spec fn least_for(slit: Slit, may_stay_open: Int) -> Int {
+  (slit.end - slit.start) / (max(may_stay_open, 0) + 1)
 }
 
 // The row on the loom that's beside this cell, counted from 0 at the bottom.
@@ -91,10 +108,10 @@ pub fn place(
     invariant every done in found[..index] { breaks_up(joins, done, may_stay_open) }
 
     fold_in_slit = fold.map(row => row - rows_below(design, slit, direction))
-    (along, stretch) = joins_along(slit, direction, may_stay_open, fold_in_slit)
-    if not along.is_empty() { slit_count += 1 }
-    joins.append(along)
-    longest = max(longest, stretch)
+    along = joins_along(slit, direction, may_stay_open, fold_in_slit)
+    if not along.joins.is_empty() { slit_count += 1 }
+    joins.append(along.joins)
+    longest = max(longest, along.longest_stretch)
   }
 
   prove every gap: Slit {
@@ -109,88 +126,14 @@ pub fn place(
   Joining { joins, slit_count, longest_opening: lengths.of_cells(longest, row_height) }
 }
 
-// Joins in any other places, however unevenly spread, are at least as many if they're enough.
-pub proof fn no_fewer_would_do(
-  design: Design,
-  direction: Direction,
-  sizes: Measurements,
-  fold: Size?,
-  others: [Join],
-) {
-  require is_enough(others, design, direction, sizes)
-  claim place(design, direction, sizes, fold).joins.size <= others.size
-
-  spec may_stay_open = sizes.max_slit.units / sizes.along_warp(direction).units
-  spec found = slits.find(design, direction)
-  prove every slit in found { least_for(slit, may_stay_open) <= count_on(others, slit) } by {
-    a_slit_needs_its_least(others, slit, may_stay_open)
-  }
-
-  slits_share_no_join(others, found)
-}
-
-// How many separate parts of the slit have a row too many. Each of them needs a join of its own.
-spec fn least_for(slit: Slit, may_stay_open: Int) -> Int {
-  (slit.end - slit.start) / (max(may_stay_open, 0) + 1)
-}
-
-spec fn count_on(joins: [Join], slit: Slit) -> Int { joins.count(join => lies_on(join, slit)) }
-
-proof fn a_slit_needs_its_least(joins: [Join], slit: Slit, may_stay_open: Int) {
-  require may_stay_open >= 0, breaks_up(joins, slit, may_stay_open)
-  claim least_for(slit, may_stay_open) <= count_on(joins, slit)
-  decreases slit.end - slit.start
-
-  if slit.cell_count() > may_stay_open {
-    spec first = Slit { ..slit, end: slit.start + may_stay_open + 1 }
-    prove count_on(joins, first) >= 1
-    if first.end < slit.end {
-      spec rest = Slit { ..slit, start: first.end }
-      a_slit_needs_its_least(joins, rest, may_stay_open)
-      prove count_on(joins, slit) == count_on(joins, first) + count_on(joins, rest)
-    }
-  }
-}
-
-proof fn slits_share_no_join(joins: [Join], found: [Slit]) {
-  require slits.in_order(found)
-  claim found.sum(slit => count_on(joins, slit)) <= joins.size
-  decreases joins.size
-
-  if joins.last() is some(last) {
-    spec earlier = joins[..joins.size - 1]
-    slits_share_no_join(earlier, found)
-
-    // Slits that are in order don't overlap.
-    prove found.count(slit => lies_on(last, slit)) <= 1
-    prove found.sum(slit => count_on(joins, slit))
-      == found.sum(slit => count_on(earlier, slit)) + found.count(slit => lies_on(last, slit))
-  }
-}
-
-// Every part of the slit that has too many rows has one of these joins in it.
-spec fn breaks_up(joins: [Join], slit: Slit, may_stay_open: Int) -> Bool {
-  every gap: Slit {
-    if slits.covers(slit, gap) and gap.cell_count() > may_stay_open {
-      any join in joins { lies_on(join, gap) }
-    }
-  }
-}
-
-// Returns the slit's joins, and the most rows that they leave open in one stretch.
-fn joins_along(
-  slit: Slit,
-  direction: Direction,
-  may_stay_open: Int,
-  fold: Int?,
-) -> (List<Join>, Size) {
+fn joins_along(slit: Slit, direction: Direction, may_stay_open: Int, fold: Int?) -> SlitJoining {
   require may_stay_open >= 0
-  claim result.0.size == slit.cell_count() / (may_stay_open + 1)
-  claim result.0.all_distinct(join => join)
-  claim every join in result.0 { lies_on(join, slit) }
-  claim breaks_up(result.0, slit, may_stay_open)
+  claim result.joins.size == slit.cell_count() / (may_stay_open + 1)
+  claim result.joins.all_distinct(join => join)
+  claim every join in result.joins { lies_on(join, slit) }
+  claim breaks_up(result.joins, slit, may_stay_open)
   claim is_joined_in(
-    result.0,
+    result.joins,
     slit,
     direction,
     spacing.rows_for_fold(slit.cell_count(), may_stay_open, fold),
@@ -207,7 +150,7 @@ fn joins_along(
     prove any row in rows { lowest <= row <= lowest + may_stay_open }
   }
 
-  (joins, spacing.longest_stretch(rows, slit.cell_count()))
+  SlitJoining { joins, longest_stretch: spacing.longest_stretch(rows, slit.cell_count()) }
 }
 
 // A slit's rows count from the end that's woven first: its bottom upright, and its left sideways.

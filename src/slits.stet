@@ -28,8 +28,9 @@ pub spec fn is_open(design: Design, direction: Direction, boundary: Int, at: Int
   }
 }
 
-pub spec fn is_open_along(design: Design, direction: Direction, stretch: Slit) -> Bool {
-  every at in stretch.start..stretch.end { is_open(design, direction, stretch.boundary, at) }
+// A gap is any part of a boundary that's open all along. It may be a whole slit, or less.
+pub spec fn is_open_along(design: Design, direction: Direction, gap: Slit) -> Bool {
+  every at in gap.start..gap.end { is_open(design, direction, gap.boundary, at) }
 }
 
 // A slit is open all along its length, and closed just beyond both of its ends.
@@ -49,22 +50,22 @@ pub spec fn in_order(slits: [Slit]) -> Bool {
   }
 }
 
-pub spec fn covers(slit: Slit, stretch: Slit) -> Bool {
-  slit.boundary == stretch.boundary and slit.start <= stretch.start and stretch.end <= slit.end
+pub spec fn covers(slit: Slit, gap: Slit) -> Bool {
+  slit.boundary == gap.boundary and slit.start <= gap.start and gap.end <= slit.end
 }
 
-// Grows an open stretch at both ends, which shows that each one is part of a slit.
-pub spec fn slit_around(design: Design, direction: Direction, stretch: Slit) -> Slit {
-  claim covers(result, stretch)
-  claim if is_open_along(design, direction, stretch) { is_slit(design, direction, result) }
-  decreases stretch.start + max(cells_along_warp(design, direction) - stretch.end, 0)
+// Grows a gap at both ends, which shows that each one is part of a slit.
+pub spec fn slit_around(design: Design, direction: Direction, gap: Slit) -> Slit {
+  claim covers(result, gap)
+  claim if is_open_along(design, direction, gap) { is_slit(design, direction, result) }
+  decreases gap.start + max(cells_along_warp(design, direction) - gap.end, 0)
 
-  if is_open(design, direction, stretch.boundary, stretch.start - 1) {
-    slit_around(design, direction, Slit { ..stretch, start: stretch.start - 1 })
-  } else if is_open(design, direction, stretch.boundary, stretch.end) {
-    slit_around(design, direction, Slit { ..stretch, end: stretch.end + 1 })
+  if is_open(design, direction, gap.boundary, gap.start - 1) {
+    slit_around(design, direction, Slit { ..gap, start: gap.start - 1 })
+  } else if is_open(design, direction, gap.boundary, gap.end) {
+    slit_around(design, direction, Slit { ..gap, end: gap.end + 1 })
   } else {
-    stretch
+    gap
   }
 }
 
