@@ -1,6 +1,6 @@
 // Proves that joins.place makes the fewest joins. Nothing here runs.
 import ./design { Design }
-import ./joins { Join, breaks_up, is_enough, least_for, lies_on, place }
+import ./joins { Fold, Join, breaks_up, is_enough, least_for, lies_on, place }
 import ./plan { Measurements }
 import ./slits { Direction, Slit }
 
@@ -9,7 +9,7 @@ pub proof fn no_fewer_would_do(
   design: Design,
   direction: Direction,
   sizes: Measurements,
-  fold: Size?,
+  fold: Fold?,
   others: [Join],
 ) {
   require is_enough(others, design, direction, sizes)

@@ -8,6 +8,9 @@ import ./spacing
 // A join closes a boundary beside one cell. Both count as a Slit's do, in the design as it's drawn.
 pub data Join { boundary: Size, at: Size }
 
+// The row on the loom where the cloth will be folded, as the weaver counts: from 1 at the bottom.
+pub type Fold = Int where it >= 1, "has to be from 1 to the last row on the loom"
+
 // All the joins for one direction, how many slits they're in, and what they leave open.
 pub data Joining { joins: List<Join>, slit_count: Size, longest_opening: Millionths }
 
@@ -66,12 +69,11 @@ spec fn is_joined_in(joins: [Join], slit: Slit, direction: Direction, rows: [Siz
   }
 }
 
-// The fold is a row on the loom, counted from 0 at the bottom.
 pub fn place(
   design: Design,
   direction: Direction,
   sizes: Measurements,
-  fold: Size? = none,
+  fold: Fold? = none,
 ) -> Joining {
   claim is_enough(result.joins, design, direction, sizes)
   claim result.joins.size == slits.find(design, direction)
@@ -86,12 +88,12 @@ pub fn place(
   // Each slit is joined in the rows that are worked out for it, and for where the fold crosses it.
   spec most_open = sizes.max_slit.units / sizes.along_warp(direction).units
   claim every slit in slits.find(design, direction) {
-    crossing = fold.map(row => row - lowest_row(design, direction, slit))
+    crossing = fold.map(row => row - 1 - lowest_row(design, direction, slit))
     is_joined_in(
       result.joins,
       slit,
       direction,
-      spacing.rows_for_fold(slit.cell_count(), most_open, crossing),
+      spacing.rows_avoiding(slit.cell_count(), most_open, crossing),
     )
   }
 
@@ -107,8 +109,8 @@ pub fn place(
 
     invariant every done in found[..index] { breaks_up(joins, done, may_stay_open) }
 
-    fold_in_slit = fold.map(row => row - rows_below(design, slit, direction))
-    along = joins_along(slit, direction, may_stay_open, fold_in_slit)
+    avoided_row = fold.map(row => row_in_slit(row, design, slit, direction))
+    along = joins_along(slit, direction, may_stay_open, avoided_row)
     if not along.joins.is_empty() { slit_count += 1 }
     joins.append(along.joins)
     longest = max(longest, along.longest_stretch)
@@ -126,7 +128,12 @@ pub fn place(
   Joining { joins, slit_count, longest_opening: lengths.of_cells(longest, row_height) }
 }
 
-fn joins_along(slit: Slit, direction: Direction, may_stay_open: Int, fold: Int?) -> SlitJoining {
+fn joins_along(
+  slit: Slit,
+  direction: Direction,
+  may_stay_open: Int,
+  avoided_row: Int?,
+) -> SlitJoining {
   require may_stay_open >= 0
   claim result.joins.size == slit.cell_count() / (may_stay_open + 1)
   claim result.joins.all_distinct(join => join)
@@ -136,10 +143,10 @@ fn joins_along(slit: Slit, direction: Direction, may_stay_open: Int, fold: Int?)
     result.joins,
     slit,
     direction,
-    spacing.rows_for_fold(slit.cell_count(), may_stay_open, fold),
+    spacing.rows_avoiding(slit.cell_count(), may_stay_open, avoided_row),
   )
 
-  rows = spacing.rows_for_fold(slit.cell_count(), may_stay_open, fold)
+  rows = spacing.rows_avoiding(slit.cell_count(), may_stay_open, avoided_row)
   joins = rows.map(row => Join { boundary: slit.boundary, at: cell_beside(slit, direction, row) })
   prove every gap: Slit {
     if slits.covers(slit, gap) and gap.cell_count() > may_stay_open {
@@ -161,6 +168,12 @@ fn cell_beside(slit: Slit, direction: Direction, row: Size) -> Size {
     :upright => slit.end - 1 - row
     :sideways => slit.start + row
   }
+}
+
+// Counts the fold's row as spacing does, from 0 at the slit's lower end. If the fold misses the
+// slit, so does this row.
+fn row_in_slit(fold: Fold, design: Design, slit: Slit, direction: Direction) -> Int {
+  fold - 1 - rows_below(design, slit, direction)
 }
 
 // How many rows are woven before the slit begins.

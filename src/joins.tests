@@ -1,7 +1,7 @@
 import ./grid
 
 // Cells are 3 wide and 2 high.
-fn placed(text: Str, direction: Direction, max_slit: lengths.Limit, fold: Size? = none) -> Joining {
+fn placed(text: Str, direction: Direction, max_slit: lengths.Limit, fold: Fold? = none) -> Joining {
   place(grid.read(text), direction, Measurements { cell_width: 3, cell_height: 2, max_slit }, fold)
 }
 
@@ -38,17 +38,17 @@ test "nothing is left open if there's no slit, or if every row is joined" {
 }
 
 test "the fold counts from the design's bottom upright, and from its left sideways" {
-  expect placed("AB\nAB\nAB\nAA\nAA", :upright, max_slit: 4, fold: 3).places() == [(1, 2)]
-  expect placed("AAAAA\nAABBB", :sideways, max_slit: 6, fold: 3).places() == [(1, 2)]
+  expect placed("AB\nAB\nAB\nAA\nAA", :upright, max_slit: 4, fold: 4).places() == [(1, 2)]
+  expect placed("AAAAA\nAABBB", :sideways, max_slit: 6, fold: 4).places() == [(1, 2)]
 }
 
 test "a join that moves may lengthen the longest opening" {
   expect lengths.text(placed("AB\nAB\nAB", :upright, max_slit: 4).longest_opening) == "2"
-  expect lengths.text(placed("AB\nAB\nAB", :upright, max_slit: 4, fold: 1).longest_opening) == "4"
+  expect lengths.text(placed("AB\nAB\nAB", :upright, max_slit: 4, fold: 2).longest_opening) == "4"
 }
 
 test "a join that has to stay in the fold doesn't hold back the others" {
   design = "ABB\nABC\nABC\nABC\nABB"
   expect placed(design, :upright, max_slit: 4).places() == [(1, 2), (2, 2)]
-  expect placed(design, :upright, max_slit: 4, fold: 2).places() == [(1, 2), (2, 3)]
+  expect placed(design, :upright, max_slit: 4, fold: 3).places() == [(1, 2), (2, 3)]
 }

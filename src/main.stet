@@ -3,12 +3,17 @@ import io
 import system
 import ./formats { Format }
 import ./grid
+import ./joins { Fold }
 import ./lengths { CellSize, Limit }
 import ./loom
 import ./plan { Measurements }
 import ./report { Unit }
 import ./sheet
 import ./slits
+
+// Each use of --fold. A sheet has just one fold, but cli would silently keep the last of several,
+// so they're read as a list, and a second one is refused.
+type FoldUses = List<Fold>
 
 // Lists a tapestry design's long slits, and compares weaving it upright with weaving it sideways.
 // The design has a line for each row and a color for each cell: RRB, red red blue or red,red,blue.
@@ -21,11 +26,11 @@ data Options {
   format: Format?,          // how a row is divided into cells, which is otherwise guessed
   loom: loom.Choice?,       // print a sheet of where to join, for this direction, and no report
   from_back: Bool,          // write the loom sheet for facing the back of the cloth
-  folds: List<sheet.Fold>,  // move this loom row's joins one row lower, where --max-slit allows
+  fold_uses: FoldUses,      // move this loom row's joins one row lower, where --max-slit allows
 }
   where loom is not none or not from_back, "--from-back needs --loom",
-    loom is not none or folds.is_empty(), "--fold needs --loom",
-    folds.size <= 1, "can only be given once"
+    loom is not none or fold_uses.is_empty(), "--fold needs --loom",
+    fold_uses.size <= 1, "can only be given once"
 
 Options is cli.Cli {
   design as "FILE",
@@ -35,16 +40,21 @@ Options is cli.Cli {
   unit as "--unit",
   format as "--format",
   loom as "--loom DIRECTION",
-  folds as "--fold ROW"
+  fold_uses as "--fold ROW"
 }
 
-fn Options.fold(self) -> sheet.Fold? { @folds.first() }
+fn Options.fold(self) -> Fold? {
+  // Taking the first drops none, since Options has at most one.
+  claim every named in @fold_uses { result == named }
+
+  @fold_uses.first()
+}
 
 fn main() -> u8 {
   options = cli.read<Options>("slits", prints_help: false) catch e {
     if e.reason is not :help { return cli.report(e) }
 
-    // cli says this of any List, but --fold is only one so that a second use can be seen.
+    // cli says this of any List, but it isn't true of FoldUses.
     for line in e.help { Console.print("{line}".replace(" (can be repeated)", "")) }
     return 0
   }
@@ -76,7 +86,7 @@ fn run(options: Options) -> u8 {
   }
 
   // No fold that's named is dropped: what's printed is the sheet for it.
-  claim every named in options.folds {
+  claim every named in options.fold_uses {
     if result == 0 {
       any io.Reader.read_all(_, _) returned input {
         options.loom is some(asked)

@@ -1,15 +1,12 @@
 // Words a loom sheet for the weaver, who counts rows and columns from 1.
 import unicode
 import ./design { Design }
-import ./joins
+import ./joins { Fold }
 import ./lengths
 import ./loom { Choice, Setup, Side, Step }
 import ./plan { Measurements }
 import ./report { Unit }
 import ./slits
-
-// The row on the loom where the cloth will be folded.
-pub type Fold = Int where it >= 1, "has to be from 1 to the last row on the loom"
 
 pub data FoldAboveLoom { last_row: Size }
 
@@ -32,7 +29,7 @@ pub fn text(
   last_row = slits.cells_along_warp(design, setup.direction)
   if fold is some(row) and row > last_row { fail FoldAboveLoom { last_row } }
 
-  joining = joins.place(design, setup.direction, sizes, fold.map(row => Size(row - 1)))
+  joining = joins.place(design, setup.direction, sizes, fold)
   steps = setup.steps(design, joining.joins)
   other = setup.direction.other()
   other_count = joins.place(design, other, sizes).joins.size
@@ -67,7 +64,7 @@ fn setting_up(design: Design, setup: Setup) -> Text {
 // Names the fold, and warns of any joins that the table lists in its row.
 fn folding(fold: Fold, steps: [Step]) -> Text {
   var lines = "The fold is in row {fold}.\n"
-  staying = steps.count(step => step.row + 1 == fold)
+  staying = steps.count(step => row_number(step) == fold)
   if staying > 0 {
     joins_stay = staying.with_noun("join stays", "joins stay")
     lines.add("{joins_stay} in the fold, to keep within your limit.\n")
@@ -75,6 +72,9 @@ fn folding(fold: Fold, steps: [Step]) -> Text {
 
   lines
 }
+
+// The row that the table lists the step in, which counts as a Fold does.
+fn row_number(step: Step) -> Int { step.row + 1 }
 
 fn join_list(
   design: Design,
@@ -105,7 +105,7 @@ fn join_list(
 // The distance from the bottom leads to the lower edge of the join's row.
 fn place_row(step: Step, setup: Setup, sizes: Measurements, unit: Unit) -> List<Text> {
   [
-    "{step.row + 1}",
+    "{row_number(step)}",
     "{step.boundary} and {step.boundary + 1}",
     unit.show(lengths.of_cells(step.boundary, sizes.along_warp(setup.direction.other()))),
     unit.show(lengths.of_cells(step.row, sizes.along_warp(setup.direction))),

@@ -44,9 +44,9 @@ pub fn joined_rows(length: Size, may_stay_open: Int) -> List<Size> {
   List.filled_by(count, below => below + (below + 1) * shortest + min(below + 1, spare))
 }
 
-// Returns the same rows, but with a join that's in the fold one row lower, unless the stretch above
-// it would then be too long. The fold may be beyond either end of the slit.
-pub fn rows_for_fold(length: Size, may_stay_open: Int, fold: Int?) -> List<Size> {
+// Returns the same rows, but a join in the avoided row goes one row lower, unless the stretch above
+// it would then be too long. The avoided row may be beyond either end of the slit.
+pub fn rows_avoiding(length: Size, may_stay_open: Int, avoided_row: Int?) -> List<Size> {
   require may_stay_open >= 0
   claim result.size == length / (may_stay_open + 1)
   claim every row in result { row < length }
@@ -60,20 +60,20 @@ pub fn rows_for_fold(length: Size, may_stay_open: Int, fold: Int?) -> List<Size>
 
   spec even = joined_rows(length, may_stay_open)
   claim every index, row in even {
-    moves = row == fold and stretch(even, length, index + 1) < may_stay_open
+    moves = row == avoided_row and stretch(even, length, index + 1) < may_stay_open
     result[index] == if moves { row - 1 } else { row }
   }
 
-  // A join is left in the fold only if all the rows that may stay open above it do.
+  // A join is left in that row only if all the rows that may stay open above it do.
   claim every row in result {
-    if row == fold {
+    if row == avoided_row {
       row + may_stay_open < length
         and every other in result { not row < other <= row + may_stay_open }
     }
   }
 
   var rows = joined_rows(length, may_stay_open)
-  if rows.find_where(row => row == fold) is some(index) {
+  if rows.find_where(row => row == avoided_row) is some(index) {
     open_above = (rows.get(index + 1) else length) - rows[index] - 1
     if open_above < may_stay_open { rows[index] -= 1 }
   }

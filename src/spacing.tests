@@ -46,28 +46,28 @@ test "of all the ways to join a slit, it's the one with the fewest joins, evenly
   expect longest_stretch(best[0], length) == stretches(length, best[0])[0]
 }
 
-test "a join in the fold goes one row lower, and the others stay" {
-  expect rows_for_fold(12, may_stay_open: 3, fold: 3) == [2, 6, 9]
-  expect rows_for_fold(12, may_stay_open: 3, fold: 9) == [3, 6, 8]
-  expect rows_for_fold(12, may_stay_open: 3, fold: each(none, -1, 2, 4, 12)) == [3, 6, 9]
+test "a join in the avoided row goes one row lower, and the others stay" {
+  expect rows_avoiding(12, may_stay_open: 3, avoided_row: 3) == [2, 6, 9]
+  expect rows_avoiding(12, may_stay_open: 3, avoided_row: 9) == [3, 6, 8]
+  expect rows_avoiding(12, may_stay_open: 3, avoided_row: each(none, -1, 2, 4, 12)) == [3, 6, 9]
 }
 
-test "it stays in the fold if the stretch above it is as long as it may be" {
-  expect rows_for_fold(10, may_stay_open: 3, fold: 3) == [3, 7]
-  expect rows_for_fold(7, may_stay_open: 3, fold: 3) == [3]
-  expect rows_for_fold(3, may_stay_open: 0, fold: each(0, 1, 2)) == [0, 1, 2]
+test "a join stays in the avoided row if the stretch above it is as long as it may be" {
+  expect rows_avoiding(10, may_stay_open: 3, avoided_row: 3) == [3, 7]
+  expect rows_avoiding(7, may_stay_open: 3, avoided_row: 3) == [3]
+  expect rows_avoiding(3, may_stay_open: 0, avoided_row: each(0, 1, 2)) == [0, 1, 2]
 }
 
-test "it moves just when the slit is then still well joined" {
+test "a join leaves the avoided row just when the slit is then still well joined" {
   length = each(1..=12)
   may_stay_open = each(0..=6)
   even = joined_rows(length, may_stay_open)
-  for fold in -1..=length {
-    wanted = even.map(row => if row == fold { row - 1 } else { Int(row) })
+  for avoided_row in -1..=length {
+    wanted = even.map(row => if row == avoided_row { row - 1 } else { Int(row) })
     on_the_slit = List.filled_by(length, row => Size(row)).filter(row => wanted.has(row))
     is_well_joined = on_the_slit.size == even.size
       and stretches(length, on_the_slit).all(size => size <= may_stay_open)
-    rows = rows_for_fold(length, may_stay_open, fold)
+    rows = rows_avoiding(length, may_stay_open, avoided_row)
     expect rows == if is_well_joined { on_the_slit } else { even }
     expect longest_stretch(rows, length) == stretches(length, rows).max()
   }
