@@ -1,7 +1,7 @@
 // These tests run the real main on a simulated machine.
 import server/scenarios { CommandResult, run_command, start_command, write_file }
 import ./loom { Choice }
-import ./model { Loom, decimal_text }
+import ./model { Settings, decimal_text }
 import ./sketches { Sketch, spaces }
 
 const sizes = "--cell-width 3 --cell-height 2 --max-slit 4"
@@ -865,11 +865,11 @@ fn Length.millionths(self) -> i128 {
   }
 }
 
-type CellCount = Int where 0 <= it <= 6
+type OpenCells = Int where 0 <= it <= 6
 type Nudge = Int where -1 <= it <= 1
 
 // A limit matters most where it's within a millionth of a slit's length.
-type MaxSlit = unrelated(Length) | cells_wide(CellCount, Nudge) | cells_high(CellCount, Nudge)
+type MaxSlit = unrelated(Length) | cells_wide(OpenCells, Nudge) | cells_high(OpenCells, Nudge)
 
 fn MaxSlit.millionths(self, width: Length, height: Length) -> i128 {
   wanted = match self {
@@ -888,25 +888,26 @@ table UnitChoice | option: Str    | symbol: Str {
   inch           | " --unit inch" | "in"
 }
 
-// Returns the model's loom, and the options that say the same.
+// Returns the model's settings, and the options that say the same.
 fn generated_options(
   sketch: Sketch,
   width: Length,
   height: Length,
   limit: MaxSlit,
   unit: UnitChoice,
-) -> (Loom, Text) {
-  loom = Loom {
+) -> (Settings, Text) {
+  settings = Settings {
     width: width.millionths(),
     height: height.millionths(),
     limit: limit.millionths(width, height),
     symbol: unit.symbol,
   }
 
-  var command = "--cell-width {decimal_text(loom.width)} --cell-height {decimal_text(loom.height)}"
-  command.add(" --max-slit {decimal_text(loom.limit)}{unit.option}")
+  var command =
+    "--cell-width {decimal_text(settings.width)} --cell-height {decimal_text(settings.height)}"
+  command.add(" --max-slit {decimal_text(settings.limit)}{unit.option}")
   if sketch.format_name() is some(name) { command.add(" --format {name}") }
-  (loom, command)
+  (settings, command)
 }
 
 test "the whole report matches a plain model" (
@@ -916,10 +917,10 @@ test "the whole report matches a plain model" (
   limit: MaxSlit,
   unit: UnitChoice,
 ) with scenarios {
-  (loom, command) = generated_options(sketch, width, height, limit, unit)
+  (settings, command) = generated_options(sketch, width, height, limit, unit)
   with_tool(() => {
     expect run_command(command, input: sketch.text())
-      == CommandResult { stdout: model.report(sketch.yarns(), loom) }
+      == CommandResult { stdout: model.report(sketch.yarns(), settings) }
   })
 }
 
@@ -930,11 +931,11 @@ test "so does the whole loom sheet, in each direction and from each side" (
   limit: MaxSlit,
   unit: UnitChoice,
 ) with scenarios {
-  (loom, command) = generated_options(sketch, width, height, limit, unit)
+  (settings, command) = generated_options(sketch, width, height, limit, unit)
   with_tool(() => {
     for direction in ["upright", "sideways", "best"] {
       for (option, from_back) in [("", false), (" --from-back", true)] {
-        expected = model.sheet(sketch, loom, direction, from_back) else panic("it has no fold")
+        expected = model.sheet(sketch, settings, direction, from_back) else panic("it has no fold")
         expect run_command("{command} --loom {direction}{option}", input: sketch.text())
           == CommandResult { stdout: expected }
       }
@@ -949,13 +950,13 @@ test "so does a sheet with a fold in any row, and one above the last row is refu
   limit: MaxSlit,
   choice: Choice,
 ) with scenarios {
-  (loom, command) = generated_options(sketch, width, height, limit, :left_out)
+  (settings, command) = generated_options(sketch, width, height, limit, :left_out)
   with_tool(() => {
     for fold in 1..=13 {
       for (option, from_back) in [("", false), (" --from-back", true)] {
         outcome =
           run_command("{command} --loom {choice.name}{option} --fold {fold}", input: sketch.text())
-        expected = model.sheet(sketch, loom, choice.name, from_back, fold) else {
+        expected = model.sheet(sketch, settings, choice.name, from_back, fold) else {
           expect outcome == refusal(
             2,
             "--fold: has to be from 1 to {fold - 1}, the last row on the loom (see --help)",

@@ -2,8 +2,8 @@
 // examples. It calls none of the program's code, and tries every stretch of every boundary.
 import ./sketches { Sketch, Yarn }
 
-// Lengths are in millionths of the unit.
-pub data Loom { width: i128, height: i128, limit: i128, symbol: Text }
+// A cell's size and the limit, in millionths of the unit, and that unit's symbol.
+pub data Settings { width: i128, height: i128, limit: i128, symbol: Text }
 
 // Writes a length by putting a point among its digits.
 pub fn decimal_text(millionths: i128) -> Text {
@@ -14,7 +14,7 @@ pub fn decimal_text(millionths: i128) -> Text {
   if fraction.is_empty() { whole } else { "{whole}.{fraction}" }
 }
 
-fn Loom.show(self, length: i128) -> Text { "{decimal_text(length)} {@symbol}" }
+fn Settings.show(self, length: i128) -> Text { "{decimal_text(length)} {@symbol}" }
 
 fn counted(count: Int, noun: Str) -> Text {
   if count == 1 { "1 {noun}" } else { "{count} {noun}s" }
@@ -28,25 +28,25 @@ fn size_of(rows: [List<Yarn>]) -> Text {
   "{counted(rows[0].size, "column")} by {counted(rows.size, "row")}"
 }
 
-fn first_line(rows: [List<Yarn>], loom: Loom) -> Text {
-  width = loom.show(loom.width * rows[0].size)
-  height = loom.show(loom.height * rows.size)
+fn first_line(rows: [List<Yarn>], settings: Settings) -> Text {
+  width = settings.show(settings.width * rows[0].size)
+  height = settings.show(settings.height * rows.size)
   "Design: {size_of(rows)}, {width} wide and {height} high."
 }
 
-pub fn report(rows: [List<Yarn>], loom: Loom) -> Text {
-  (upright_lines, upright) = section(columns_of(rows), true, loom)
-  (sideways_lines, sideways) = section(rows, false, loom)
+pub fn report(rows: [List<Yarn>], settings: Settings) -> Text {
+  (upright_lines, upright) = section(columns_of(rows), true, settings)
+  (sideways_lines, sideways) = section(rows, false, settings)
   """
-    {first_line(rows, loom)}
-    Slits longer than {loom.show(loom.limit)} need closing.
+    {first_line(rows, settings)}
+    Slits longer than {settings.show(settings.limit)} need closing.
     Positions count from the top left of the design as it's drawn.
 
     {upright_lines.join("\n")}
 
     {sideways_lines.join("\n")}
 
-    Recommendation: {advice(upright, sideways, loom)}.
+    Recommendation: {advice(upright, sideways, settings)}.
 
     """
 }
@@ -76,21 +76,27 @@ fn long_slits(strips: [List<Yarn>], cell: i128, limit: i128) -> List<(Int, Int, 
 }
 
 // Returns the report's lines for one direction, and the total to close.
-fn section(strips: [List<Yarn>], is_upright: Bool, loom: Loom) -> (List<Text>, i128) {
+fn section(strips: [List<Yarn>], is_upright: Bool, settings: Settings) -> (List<Text>, i128) {
   title = if is_upright { "Upright (vertical slits)" } else { "Sideways (horizontal slits)" }
-  cell = if is_upright { loom.height } else { loom.width }
+  cell = if is_upright { settings.height } else { settings.width }
   var rows = List<List<Text>>(), total: i128 = 0
-  for (strip, first, last) in long_slits(strips, cell, loom.limit) {
+  for (strip, first, last) in long_slits(strips, cell, settings.limit) {
     span = if first == last { "{first}" } else { "{first} to {last}" }
-    left = loom.width * if is_upright { strip } else { first - 1 }
-    top = loom.height * if is_upright { first - 1 } else { strip }
+    left = settings.width * if is_upright { strip } else { first - 1 }
+    top = settings.height * if is_upright { first - 1 } else { strip }
     length = cell * (last - first + 1)
-    rows.push(["{strip} and {strip + 1}", span, loom.show(left), loom.show(top), loom.show(length)])
+    rows.push([
+      "{strip} and {strip + 1}",
+      span,
+      settings.show(left),
+      settings.show(top),
+      settings.show(length),
+    ])
     total += length
   }
 
   if rows.is_empty() { return (["{title}: nothing to close."], 0) }
-  opening = "{title}: {counted(rows.size, "slit")} to close, {loom.show(total)} in all."
+  opening = "{title}: {counted(rows.size, "slit")} to close, {settings.show(total)} in all."
   (between, beside) = if is_upright {
     ("Between columns", "Rows")
   } else {
@@ -121,27 +127,27 @@ fn lined_up(rows: [List<Text>]) -> List<Text> {
   )
 }
 
-fn advice(upright: i128, sideways: i128, loom: Loom) -> Text {
+fn advice(upright: i128, sideways: i128, settings: Settings) -> Text {
   if upright < sideways {
-    return "weave upright, which has {loom.show(sideways - upright)} less to close"
+    return "weave upright, which has {settings.show(sideways - upright)} less to close"
   }
 
   if upright > sideways {
-    return "weave sideways, which has {loom.show(upright - sideways)} less to close"
+    return "weave sideways, which has {settings.show(upright - sideways)} less to close"
   }
 
   if upright == 0 { return "it's a tie, with nothing to close either way" }
-  "it's a tie, with {loom.show(upright)} to close either way"
+  "it's a tie, with {settings.show(upright)} to close either way"
 }
 
 // The design as the weaver faces it, with its rows in the order that they're woven.
 data Cloth { rows: List<List<Yarn>>, cell_width: i128, cell_height: i128 }
 
-fn on_the_loom(rows: [List<Yarn>], is_upright: Bool, from_back: Bool, loom: Loom) -> Cloth {
+fn on_the_loom(rows: [List<Yarn>], is_upright: Bool, from_back: Bool, settings: Settings) -> Cloth {
   var cloth = if is_upright {
-    Cloth { rows: rows.reversed(), cell_width: loom.width, cell_height: loom.height }
+    Cloth { rows: rows.reversed(), cell_width: settings.width, cell_height: settings.height }
   } else {
-    Cloth { rows: columns_of(rows), cell_width: loom.height, cell_height: loom.width }
+    Cloth { rows: columns_of(rows), cell_width: settings.height, cell_height: settings.width }
   }
 
   if from_back {
@@ -198,13 +204,13 @@ fn Cloth.joined(self, limit: i128, fold: Int? = none) -> Joined {
   joined
 }
 
-fn join_lines(cloth: Cloth, joined: Joined, sketch: Sketch, loom: Loom) -> List<Text> {
+fn join_lines(cloth: Cloth, joined: Joined, sketch: Sketch, settings: Settings) -> List<Text> {
   if joined.joins.is_empty() { return ["No joins are needed."] }
   var places: List<List<Text>> = [["Row", "Between columns", "From left", "From bottom"]]
   var colors: List<Text> = ["Colors"]
   for (row, column) in joined.joins {
-    left = loom.show(cloth.cell_width * column)
-    bottom = loom.show(cloth.cell_height * (row - 1))
+    left = settings.show(cloth.cell_width * column)
+    bottom = settings.show(cloth.cell_height * (row - 1))
     places.push(["{row}", "{column} and {column + 1}", left, bottom])
     yarns = cloth.rows[row - 1]
     colors.push("{sketch.name_of(yarns[column - 1])} and {sketch.name_of(yarns[column])}")
@@ -220,14 +226,15 @@ fn join_lines(cloth: Cloth, joined: Joined, sketch: Sketch, loom: Loom) -> List<
 // The direction is the word that follows --loom. There's no sheet if the fold isn't on the loom.
 pub fn sheet(
   sketch: Sketch,
-  loom: Loom,
+  settings: Settings,
   direction: Str,
   from_back: Bool,
   fold: Int? = none,
 ) -> Text? {
   rows = sketch.yarns()
   is_upright = direction == "upright"
-    or (direction == "best" and not report(rows, loom).contains("Recommendation: weave sideways"))
+    or (direction == "best"
+      and not report(rows, settings).contains("Recommendation: weave sideways"))
   (this_way, other_way, start, left) = if is_upright {
     ("upright", "sideways", "bottom", if from_back { "right" } else { "left" })
   } else {
@@ -235,8 +242,8 @@ pub fn sheet(
   }
 
   side = if from_back { "back" } else { "front" }
-  cloth = on_the_loom(rows, is_upright, from_back, loom)
-  joined = cloth.joined(loom.limit, fold)
+  cloth = on_the_loom(rows, is_upright, from_back, settings)
+  joined = cloth.joined(settings.limit, fold)
   var setup = "Start at the design's {start} edge, with its {left} edge on your left."
   if fold is some(row) {
     if not 1 <= row <= cloth.rows.size { return none }
@@ -251,15 +258,15 @@ pub fn sheet(
     }
   }
 
-  other = on_the_loom(rows, not is_upright, from_back, loom).joined(loom.limit)
+  other = on_the_loom(rows, not is_upright, from_back, settings).joined(settings.limit)
   """
-    {first_line(rows, loom)}
+    {first_line(rows, settings)}
     Weave {this_way}, from the {side}: {size_of(cloth.rows)} on the loom.
     {setup}
 
-    {join_lines(cloth, joined, sketch, loom).join("\n")}
+    {join_lines(cloth, joined, sketch, settings).join("\n")}
 
-    The longest opening left is {loom.show(joined.longest)}.
+    The longest opening left is {settings.show(joined.longest)}.
     Woven {other_way}, it would need {counted(other.joins.size, "join")}.
 
     """

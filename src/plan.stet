@@ -129,6 +129,13 @@ pub fn Measurements.along_warp(self, direction: Direction) -> CellSize {
   }
 }
 
+pub fn Measurements.across_warp(self, direction: Direction) -> CellSize {
+  match direction {
+    :upright => @cell_width
+    :sideways => @cell_height
+  }
+}
+
 fn work_for(design: Design, direction: Direction, sizes: Measurements) -> Work {
   claim is_right(result, design, direction, sizes)
 

@@ -107,7 +107,7 @@ fn place_row(step: Step, setup: Setup, sizes: Measurements, unit: Unit) -> List<
   [
     "{row_number(step)}",
     "{step.boundary} and {step.boundary + 1}",
-    unit.show(lengths.of_cells(step.boundary, sizes.along_warp(setup.direction.other()))),
+    unit.show(lengths.of_cells(step.boundary, sizes.across_warp(setup.direction))),
     unit.show(lengths.of_cells(step.row, sizes.along_warp(setup.direction))),
   ]
 }

@@ -12,7 +12,7 @@ pub table Yarn | letter: Str | word: Str   | phrase: Str {
   padded_one   | "0"         | "01"        | "01"
   hash         | "#"         | "#fff"      | "#fff"
   joined       | "👩‍🌾"        | "darkred"   | "darkred"
-  spaced       | "👩"        | "dark_red"  | "dark_red"
+  underscored  | "👩"        | "dark_red"  | "dark_red"
   quoted       | "\""        | "\"red\""   | "\"dark\" red"
   with_comma   | "🇸🇪"        | "red/tan"   | "255,0,0"
   with_semi    | "/"         | "red|tan"   | "red; tan"
@@ -75,15 +75,15 @@ pub fn Gap.text(self) -> Text {
   run
 }
 
-pub type Side = Int where 1 <= it <= 12
+pub type CellCount = Int where 1 <= it <= 12
 
 // Few colors make short slits, and many make long ones.
 pub type ColorCount = Int where 2 <= it <= 12
 
 pub data Sketch {
   cells: [[Cell; 12]; 12],
-  row_count: Side,
-  column_count: Side,
+  row_count: CellCount,
+  column_count: CellCount,
   color_count: ColorCount,
   first_color: u8,
   notation: Notation,
