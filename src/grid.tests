@@ -109,23 +109,23 @@ test "colors can come from a spreadsheet" {
   expect numbered("\"red, dark\",blue\n\"blue\",red") == "01/12"
 }
 
-fn names(text: Str) -> List<Text> {
-  design = read(text)
-  design.rows.flat_map(row => row.map(color => Text(design.palette.name_of(color))))
+fn names(text: Str, format: Format? = none) -> List<List<Text>> {
+  design = read(text, format)
+  design.rows.map(row => row.map(color => Text(design.palette.name_of(color))))
 }
 
 test "a color keeps its name, as it's compared" {
-  expect names("RB\nGR") == ["R", "B", "G", "R"]
-  expect names("red  tan\ntan cafe\u{301}") == ["red", "tan", "tan", "caf\u{e9}"]
+  expect names("RB\nGR") == [["R", "B"], ["G", "R"]]
+  expect names("red  tan\ntan cafe\u{301}") == [["red", "tan"], ["tan", "caf\u{e9}"]]
   expect names(" dark red ,\"tan, \"\"pale\"\"\",r\u{200b}ed")
-    == ["dark red", "tan, \"pale\"", "red"]
+    == [["dark red", "tan, \"pale\"", "red"]]
 }
 
 test "a run of spaces inside a spreadsheet's name is one plain space, but a tab is kept" {
   expect names("dark\u{a0}red,dark  red,\"dark \u{200b}\u{3000}red\"")
-    == ["dark red", "dark red", "dark red"]
+    == [["dark red", "dark red", "dark red"]]
   expect names("a\tb,a\t\tb,a\u{a0} \t  b\na b,ab,A b")
-    == ["a\tb", "a\t\tb", "a \t b", "a b", "ab", "A b"]
+    == [["a\tb", "a\t\tb", "a \t b"], ["a b", "ab", "A b"]]
 }
 
 test "a tab on either side of a comma or a semicolon is only padding" {
@@ -330,7 +330,7 @@ test "any letters and emoji side by side read back as the cells that are seen" (
     last = glyph
   }
 
-  expect names("{row}\n{row}") == seen + seen
+  expect names("{row}\n{row}") == [seen, seen]
 }
 
 test "a swatch joins just those emoji that Unicode says take a skin tone" {
@@ -472,8 +472,8 @@ fn text_with_gaps(rest: [(Gap?, u8)], as_drawn: Bool) -> Text {
 }
 
 fn names_or_refusal(text: Str, format: Format?) -> Text {
-  design = read(text, format) catch problem { return problem.message() }
-  "{design.rows.map(row => row.map(color => Text(design.palette.name_of(color))))}"
+  rows = names(text, format) catch problem { return problem.message() }
+  "{rows}"
 }
 
 test "in any text, the kind and number of spaces in a run change neither a name nor a refusal" (

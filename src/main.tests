@@ -35,20 +35,15 @@ fn refusal(exit_code: u8, message: Str) -> CommandResult {
 }
 
 test "the design comes from a file or from standard input" with scenarios {
-  with_tool(() => {
-    expect run_command("{sizes} flag.txt") == CommandResult { stdout: flag_report }
-    expect run_command(sizes, input: flag) == CommandResult { stdout: flag_report }
-    expect run_command("{sizes} -", input: flag) == CommandResult { stdout: flag_report }
-  })
+  expect_printed("{sizes} flag.txt", "", flag_report)
+  expect_printed(sizes, flag, flag_report)
+  expect_printed("{sizes} -", flag, flag_report)
 }
 
 test "each format gives the same report" with scenarios {
-  with_tool(() => {
-    expect run_command(sizes, input: "red green green\nred white white\nred blue blue\n").stdout
-      == flag_report
-    expect run_command(sizes, input: "1,20,20\r\n1,3,3\r\n1,2,2\r\n").stdout == flag_report
-    expect run_command("{sizes} --format letters", input: ",..\n,;;\n,##\n").stdout == flag_report
-  })
+  expect_printed(sizes, "red green green\nred white white\nred blue blue\n", flag_report)
+  expect_printed(sizes, "1,20,20\r\n1,3,3\r\n1,2,2\r\n", flag_report)
+  expect_printed("{sizes} --format letters", ",..\n,;;\n,##\n", flag_report)
 }
 
 const two_stripes_report = """
@@ -67,69 +62,60 @@ const two_stripes_report = """
   """
 
 const five_by_four = "--cell-width 5 --cell-height 4"
+const one_by_one = "--cell-width 1 --cell-height 1"
 
 test "margins are ignored after a row, in a spreadsheet and if the format is named" with scenarios {
-  with_tool(() => {
-    expect run_command(
-      "{five_by_four} --max-slit 10 --format letters",
-      input: "  RB\n\tRB\n  \n RB\n",
-    ) == CommandResult { stdout: two_stripes_report }
-    expect run_command("{five_by_four} --max-slit 10", input: "RBB \n\nRBB\nRBB  \n")
-      == CommandResult {
-        stdout: two_stripes_report.replace("2 columns by 3 rows, 10", "3 columns by 3 rows, 15"),
-      }
+  expect_printed(
+    "{five_by_four} --max-slit 10 --format letters",
+    "  RB\n\tRB\n  \n RB\n",
+    two_stripes_report,
+  )
+  expect_printed(
+    "{five_by_four} --max-slit 10",
+    "RBB \n\nRBB\nRBB  \n",
+    two_stripes_report.replace("2 columns by 3 rows, 10", "3 columns by 3 rows, 15"),
+  )
+  expect_printed(
+    "{five_by_four} --max-slit 5",
+    "  red, red\n  tan, tan\n",
+    """
+      Design: 2 columns by 2 rows, 10 mm wide and 8 mm high.
+      Slits longer than 5 mm need closing.
+      Positions count from the top left of the design as it's drawn.
 
-    expect run_command("{five_by_four} --max-slit 5", input: "  red, red\n  tan, tan\n")
-      == CommandResult {
-        stdout: """
-          Design: 2 columns by 2 rows, 10 mm wide and 8 mm high.
-          Slits longer than 5 mm need closing.
-          Positions count from the top left of the design as it's drawn.
+      Upright (vertical slits): nothing to close.
 
-          Upright (vertical slits): nothing to close.
+      Sideways (horizontal slits): 1 slit to close, 10 mm in all.
+      Between rows  Columns  From left  From top  Length
+      1 and 2       1 to 2        0 mm      4 mm   10 mm
 
-          Sideways (horizontal slits): 1 slit to close, 10 mm in all.
-          Between rows  Columns  From left  From top  Length
-          1 and 2       1 to 2        0 mm      4 mm   10 mm
+      Recommendation: weave upright, which has 10 mm less to close.
 
-          Recommendation: weave upright, which has 10 mm less to close.
-
-          """,
-      }
-  })
+      """,
+  )
 }
 
 test "a tab after each semicolon doesn't make the separator unclear" with scenarios {
-  with_tool(() => {
-    expect run_command("{five_by_four} --max-slit 10", input: "red;\tblue\n".repeat(3))
-      == CommandResult { stdout: two_stripes_report }
-  })
+  expect_printed("{five_by_four} --max-slit 10", "red;\tblue\n".repeat(3), two_stripes_report)
 }
 
 test "an unseen character before an accent doesn't make a slit" with scenarios {
-  with_tool(() => {
-    expect run_command("{five_by_four} --max-slit 10", input: "\u{e9}e\u{200b}\u{301}\n".repeat(3))
-      == CommandResult {
-        stdout: """
-          Design: 2 columns by 3 rows, 10 mm wide and 12 mm high.
-          Slits longer than 10 mm need closing.
-          Positions count from the top left of the design as it's drawn.
+  expect_printed("{five_by_four} --max-slit 10", "\u{e9}e\u{200b}\u{301}\n".repeat(3), """
+    Design: 2 columns by 3 rows, 10 mm wide and 12 mm high.
+    Slits longer than 10 mm need closing.
+    Positions count from the top left of the design as it's drawn.
 
-          Upright (vertical slits): nothing to close.
+    Upright (vertical slits): nothing to close.
 
-          Sideways (horizontal slits): nothing to close.
+    Sideways (horizontal slits): nothing to close.
 
-          Recommendation: it's a tie, with nothing to close either way.
+    Recommendation: it's a tie, with nothing to close either way.
 
-          """,
-      }
-  })
+    """)
 }
 
 test "the unit labels the lengths, and doesn't convert them" with scenarios {
-  with_tool(() => {
-    expect run_command("{sizes} --unit inch flag.txt").stdout == flag_report.replace(" mm", " in")
-  })
+  expect_printed("{sizes} --unit inch flag.txt", "", flag_report.replace(" mm", " in"))
 }
 
 test "a bad design is refused, with no report" with scenarios {
@@ -214,10 +200,9 @@ test "a bad measurement is refused, with no report" with scenarios {
       == refusal(2, "--cell-width: has to be more than 0 (see --help)")
     expect run_command("--cell-width 1 --cell-height -1 --max-slit 1 flag.txt")
       == refusal(2, "--cell-height: has to be more than 0 (see --help)")
-    expect run_command("--cell-width 1 --cell-height 1 --max-slit -1 flag.txt")
+    expect run_command("{one_by_one} --max-slit -1 flag.txt")
       == refusal(2, "--max-slit: can't be negative (see --help)")
-    expect run_command("--cell-width 1 --cell-height 1 flag.txt")
-      == refusal(2, "--max-slit is needed (see --help)")
+    expect run_command("{one_by_one} flag.txt") == refusal(2, "--max-slit is needed (see --help)")
     for length in ["wide", "nan", "2mm", "0.0000001"] {
       expect run_command("--cell-width {length} --cell-height 1 --max-slit 1 flag.txt")
         == refusal(2, "--cell-width has to be a number with at most 6 decimal places (see --help)")
@@ -234,35 +219,31 @@ test "a reader that stops early, as head does, ends the command as it would any 
   })
 }
 
-fn expect_sheet(command: Str, design: Str, sheet_text: Str) {
+fn expect_printed(command: Str, input: Str, printed: Str) {
   with_tool(() => {
-    expect run_command(command, input: design) == CommandResult { stdout: sheet_text }
+    expect run_command(command, input: input) == CommandResult { stdout: printed }
   })
 }
 
 test "the loom sheet for README.md's example" with scenarios {
-  expect_sheet(
-    "--cell-width 5 --cell-height 4 --max-slit 10 --loom upright",
-    "...GG...\n..GGGG..\n.GGGGGG.\n...BB...\n...BB...\n...BB...\nEEEEEEEE\n",
-    """
-      Design: 8 columns by 7 rows, 40 mm wide and 28 mm high.
-      Weave upright, from the front: 8 columns by 7 rows on the loom.
-      Start at the design's bottom edge, with its left edge on your left.
+  expect_printed("{five_by_four} --max-slit 10 --loom upright", tree, """
+    Design: 8 columns by 7 rows, 40 mm wide and 28 mm high.
+    Weave upright, from the front: 8 columns by 7 rows on the loom.
+    Start at the design's bottom edge, with its left edge on your left.
 
-      2 joins in 2 slits.
-      Row  Between columns  From left  From bottom  Colors
-      3    3 and 4              15 mm         8 mm  . and B
-      3    5 and 6              25 mm         8 mm  B and .
+    2 joins in 2 slits.
+    Row  Between columns  From left  From bottom  Colors
+    3    3 and 4              15 mm         8 mm  . and B
+    3    5 and 6              25 mm         8 mm  B and .
 
-      The longest opening left is 4 mm.
-      Woven sideways, it would need 4 joins.
+    The longest opening left is 4 mm.
+    Woven sideways, it would need 4 joins.
 
-      """,
-  )
+    """)
 }
 
 test "from the back, left and right swap" with scenarios {
-  expect_sheet(
+  expect_printed(
     "--cell-width 0.25 --cell-height 0.1 --max-slit 0.3 --unit inch --loom upright --from-back",
     "RBB\nRBB\nRBB\nRBG\nRBG\nRBG\nRBG\nYBG\nYBG\nYBG\nYBB\nYBB\n",
     """
@@ -285,7 +266,7 @@ test "from the back, left and right swap" with scenarios {
 }
 
 test "a sideways sheet starts at the design's left edge" with scenarios {
-  expect_sheet(
+  expect_printed(
     "--cell-width 5 --cell-height 2 --max-slit 10 --loom sideways",
     "sky sky sky sky sky sun\nsea sea sea sea sea sea\nsea sand sand sand sea sea\n",
     """
@@ -308,7 +289,7 @@ test "a sideways sheet starts at the design's left edge" with scenarios {
 
 test "a sideways sheet from the back names a spreadsheet's colors without their quotes"
     with scenarios {
-  expect_sheet(
+  expect_printed(
     "--cell-width 1.5 --cell-height 0.4 --max-slit 2 --unit cm --loom sideways --from-back",
     "dark red, dark red,\"tan, pale\",\"tan, pale\"\nblue,blue,blue,blue\nblue,blue,gold,gold\n",
     """
@@ -330,7 +311,7 @@ test "a sideways sheet from the back names a spreadsheet's colors without their 
 }
 
 test "the best direction is the recommended one, even if it needs more joins" with scenarios {
-  expect_sheet(
+  expect_printed(
     "--cell-width 2 --cell-height 5 --max-slit 5 --loom best",
     "AAAAAAAB\nCCCCCCCB\nCCCCCCCB\n",
     """
@@ -351,7 +332,7 @@ test "the best direction is the recommended one, even if it needs more joins" wi
 }
 
 test "on a tie, the best direction is upright" with scenarios {
-  expect_sheet(
+  expect_printed(
     "--cell-width 3 --cell-height 3 --max-slit 0 --loom best",
     "AB\nBB\n",
     """
@@ -371,8 +352,8 @@ test "on a tie, the best direction is upright" with scenarios {
 }
 
 test "a sheet with no joins still gives the longest opening" with scenarios {
-  expect_sheet(
-    "--cell-width 5 --cell-height 4 --max-slit 8 --loom upright",
+  expect_printed(
+    "{five_by_four} --max-slit 8 --loom upright",
     "AAB\nAAB\nAAA\n",
     """
       Design: 3 columns by 3 rows, 15 mm wide and 12 mm high.
@@ -389,30 +370,25 @@ test "a sheet with no joins still gives the longest opening" with scenarios {
 }
 
 test "skin-tone swatches get the report that letters would" with scenarios {
-  command = "--cell-width 1 --cell-height 1 --max-slit 1"
-  with_tool(() => {
-    expect run_command(command, input: "🏻🏻🏿🏿\n".repeat(3)) == CommandResult {
-      stdout: """
-        Design: 4 columns by 3 rows, 4 mm wide and 3 mm high.
-        Slits longer than 1 mm need closing.
-        Positions count from the top left of the design as it's drawn.
+  expect_printed("{one_by_one} --max-slit 1", "🏻🏻🏿🏿\n".repeat(3), """
+    Design: 4 columns by 3 rows, 4 mm wide and 3 mm high.
+    Slits longer than 1 mm need closing.
+    Positions count from the top left of the design as it's drawn.
 
-        Upright (vertical slits): 1 slit to close, 3 mm in all.
-        Between columns  Rows    From left  From top  Length
-        2 and 3          1 to 3       2 mm      0 mm    3 mm
+    Upright (vertical slits): 1 slit to close, 3 mm in all.
+    Between columns  Rows    From left  From top  Length
+    2 and 3          1 to 3       2 mm      0 mm    3 mm
 
-        Sideways (horizontal slits): nothing to close.
+    Sideways (horizontal slits): nothing to close.
 
-        Recommendation: weave sideways, which has 3 mm less to close.
+    Recommendation: weave sideways, which has 3 mm less to close.
 
-        """,
-    }
-  })
+    """)
 }
 
 test "a sheet has a column for each emoji that's seen apart" with scenarios {
-  expect_sheet(
-    "--cell-width 1 --cell-height 1 --max-slit 1 --format letters --loom upright",
+  expect_printed(
+    "{one_by_one} --max-slit 1 --format letters --loom upright",
     "🟦🏽🏽👍🏽👍\u{200b}🏽🇫🇷🇦\u{200b}🇧\n".repeat(2),
     """
       Design: 9 columns by 2 rows, 9 mm wide and 2 mm high.
@@ -437,30 +413,25 @@ test "a sheet has a column for each emoji that's seen apart" with scenarios {
 }
 
 test "the kind and number of spaces in a name don't make a slit" with scenarios {
-  input = "dark red,dark\u{a0}red,dark  red\n".repeat(2)
-  with_tool(() => {
-    expect run_command("--cell-width 1 --cell-height 1 --max-slit 1", input: input)
-      == CommandResult {
-        stdout: """
-          Design: 3 columns by 2 rows, 3 mm wide and 2 mm high.
-          Slits longer than 1 mm need closing.
-          Positions count from the top left of the design as it's drawn.
+  design = "dark red,dark\u{a0}red,dark  red\n".repeat(2)
+  expect_printed("{one_by_one} --max-slit 1", design, """
+    Design: 3 columns by 2 rows, 3 mm wide and 2 mm high.
+    Slits longer than 1 mm need closing.
+    Positions count from the top left of the design as it's drawn.
 
-          Upright (vertical slits): nothing to close.
+    Upright (vertical slits): nothing to close.
 
-          Sideways (horizontal slits): nothing to close.
+    Sideways (horizontal slits): nothing to close.
 
-          Recommendation: it's a tie, with nothing to close either way.
+    Recommendation: it's a tie, with nothing to close either way.
 
-          """,
-      }
-  })
+    """)
 }
 
 test "a sheet prints them as one plain space, and a capital or no space still differs"
     with scenarios {
-  expect_sheet(
-    "--cell-width 1 --cell-height 1 --max-slit 1 --loom upright",
+  expect_printed(
+    "{one_by_one} --max-slit 1 --loom upright",
     "dark red,\"dark \u{a0}red\",Dark\u{2009}red,darkred\n".repeat(2),
     """
       Design: 4 columns by 2 rows, 4 mm wide and 2 mm high.
@@ -499,7 +470,7 @@ test "a design that gets no report gets no sheet" with scenarios {
 const tree = "...GG...\n..GGGG..\n.GGGGGG.\n...BB...\n...BB...\n...BB...\nEEEEEEEE\n"
 
 test "a fold moves the joins in its row one row lower" with scenarios {
-  expect_sheet("--cell-width 5 --cell-height 4 --max-slit 10 --loom upright --fold 3", tree, """
+  expect_printed("{five_by_four} --max-slit 10 --loom upright --fold 3", tree, """
     Design: 8 columns by 7 rows, 40 mm wide and 28 mm high.
     Weave upright, from the front: 8 columns by 7 rows on the loom.
     Start at the design's bottom edge, with its left edge on your left.
@@ -517,7 +488,7 @@ test "a fold moves the joins in its row one row lower" with scenarios {
 }
 
 test "a moved join's colors and place in the table go by its new row" with scenarios {
-  expect_sheet("--cell-width 5 --cell-height 4 --max-slit 10 --loom sideways --fold 4", tree, """
+  expect_printed("{five_by_four} --max-slit 10 --loom sideways --fold 4", tree, """
     Design: 8 columns by 7 rows, 40 mm wide and 28 mm high.
     Weave sideways, from the front: 7 columns by 8 rows on the loom.
     Start at the design's left edge, with its top edge on your left.
@@ -537,31 +508,27 @@ test "a moved join's colors and place in the table go by its new row" with scena
 }
 
 test "from the back, the fold moves the same joins" with scenarios {
-  expect_sheet(
-    "--cell-width 5 --cell-height 4 --max-slit 10 --loom sideways --from-back --fold 4",
-    tree,
-    """
-      Design: 8 columns by 7 rows, 40 mm wide and 28 mm high.
-      Weave sideways, from the back: 7 columns by 8 rows on the loom.
-      Start at the design's left edge, with its bottom edge on your left.
-      The fold is in row 4.
+  expect_printed("{five_by_four} --max-slit 10 --loom sideways --from-back --fold 4", tree, """
+    Design: 8 columns by 7 rows, 40 mm wide and 28 mm high.
+    Weave sideways, from the back: 7 columns by 8 rows on the loom.
+    Start at the design's left edge, with its bottom edge on your left.
+    The fold is in row 4.
 
-      4 joins in 2 slits.
-      Row  Between columns  From left  From bottom  Colors
-      3    1 and 2               4 mm        10 mm  E and .
-      3    4 and 5              16 mm        10 mm  . and G
-      6    1 and 2               4 mm        25 mm  E and .
-      6    4 and 5              16 mm        25 mm  . and G
+    4 joins in 2 slits.
+    Row  Between columns  From left  From bottom  Colors
+    3    1 and 2               4 mm        10 mm  E and .
+    3    4 and 5              16 mm        10 mm  . and G
+    6    1 and 2               4 mm        25 mm  E and .
+    6    4 and 5              16 mm        25 mm  . and G
 
-      The longest opening left is 10 mm.
-      Woven upright, it would need 2 joins.
+    The longest opening left is 10 mm.
+    Woven upright, it would need 2 joins.
 
-      """,
-  )
+    """)
 }
 
 test "a fold in a row with no joins is still named, and may be the last row" with scenarios {
-  expect_sheet("--cell-width 5 --cell-height 4 --max-slit 10 --loom sideways --fold 8", tree, """
+  expect_printed("{five_by_four} --max-slit 10 --loom sideways --fold 8", tree, """
     Design: 8 columns by 7 rows, 40 mm wide and 28 mm high.
     Weave sideways, from the front: 7 columns by 8 rows on the loom.
     Start at the design's left edge, with its top edge on your left.
@@ -581,7 +548,7 @@ test "a fold in a row with no joins is still named, and may be the last row" wit
 }
 
 test "the longest opening follows a moved join, in the best direction" with scenarios {
-  expect_sheet(
+  expect_printed(
     "--cell-width 0.25 --cell-height 0.5 --max-slit 1 --unit inch --loom best --fold 8",
     "red red tan tan red red tan tan red red\n".repeat(3)
       + "blue blue blue blue blue gold gold gold gold gold\n",
@@ -604,7 +571,7 @@ test "the longest opening follows a moved join, in the best direction" with scen
 }
 
 test "a join stays in the fold if moving it would leave an opening over the limit" with scenarios {
-  expect_sheet("--cell-width 5 --cell-height 4 --max-slit 10 --loom sideways --fold 3", tree, """
+  expect_printed("{five_by_four} --max-slit 10 --loom sideways --fold 3", tree, """
     Design: 8 columns by 7 rows, 40 mm wide and 28 mm high.
     Weave sideways, from the front: 7 columns by 8 rows on the loom.
     Start at the design's left edge, with its top edge on your left.
@@ -625,8 +592,8 @@ test "a join stays in the fold if moving it would leave an opening over the limi
 }
 
 test "the sheet counts the joins that stay in the fold, from the back too" with scenarios {
-  expect_sheet(
-    "--cell-width 1 --cell-height 1 --max-slit 3 --loom upright --from-back --fold 4",
+  expect_printed(
+    "{one_by_one} --max-slit 3 --loom upright --from-back --fold 4",
     "ABAA\n".repeat(5) + "ABAC\n".repeat(6),
     """
       Design: 4 columns by 11 rows, 4 mm wide and 11 mm high.
@@ -685,10 +652,8 @@ test "so is a second --fold, even in the same row" with scenarios {
   )
 
   with_tool(() => {
-    expect run_command(
-      "--cell-width 1 --cell-height 1 --max-slit 3 {options}",
-      input: "AB\n".repeat(12),
-    ) == refusal(2, "--fold: can only be given once (see --help)")
+    expect run_command("{one_by_one} --max-slit 3 {options}", input: "AB\n".repeat(12))
+      == refusal(2, "--fold: can only be given once (see --help)")
   })
 }
 
@@ -721,7 +686,7 @@ test "a mistake in the design comes before a fold that's above its last row" wit
 }
 
 test "the tree gets the report that README.md shows" with scenarios {
-  expect_sheet("{five_by_four} --max-slit 10", tree, """
+  expect_printed("{five_by_four} --max-slit 10", tree, """
     Design: 8 columns by 7 rows, 40 mm wide and 28 mm high.
     Slits longer than 10 mm need closing.
     Positions count from the top left of the design as it's drawn.
@@ -742,7 +707,7 @@ test "the tree gets the report that README.md shows" with scenarios {
 }
 
 test "totals that are equal only in exact decimals are a tie" with scenarios {
-  expect_sheet(
+  expect_printed(
     "--cell-width 0.1 --cell-height 0.15 --max-slit 0 --unit cm",
     "ABB\nBAA\n",
     """
@@ -765,29 +730,25 @@ test "totals that are equal only in exact decimals are a tie" with scenarios {
 }
 
 test "with --format tabs, a comma can be a color" with scenarios {
-  expect_sheet(
-    "--cell-width 1 --cell-height 1 --max-slit 1 --format tabs",
-    ".\t,\t.\n".repeat(2),
-    """
-      Design: 3 columns by 2 rows, 3 mm wide and 2 mm high.
-      Slits longer than 1 mm need closing.
-      Positions count from the top left of the design as it's drawn.
+  expect_printed("{one_by_one} --max-slit 1 --format tabs", ".\t,\t.\n".repeat(2), """
+    Design: 3 columns by 2 rows, 3 mm wide and 2 mm high.
+    Slits longer than 1 mm need closing.
+    Positions count from the top left of the design as it's drawn.
 
-      Upright (vertical slits): 2 slits to close, 4 mm in all.
-      Between columns  Rows    From left  From top  Length
-      1 and 2          1 to 2       1 mm      0 mm    2 mm
-      2 and 3          1 to 2       2 mm      0 mm    2 mm
+    Upright (vertical slits): 2 slits to close, 4 mm in all.
+    Between columns  Rows    From left  From top  Length
+    1 and 2          1 to 2       1 mm      0 mm    2 mm
+    2 and 3          1 to 2       2 mm      0 mm    2 mm
 
-      Sideways (horizontal slits): nothing to close.
+    Sideways (horizontal slits): nothing to close.
 
-      Recommendation: weave sideways, which has 4 mm less to close.
+    Recommendation: weave sideways, which has 4 mm less to close.
 
-      """,
-  )
+    """)
 }
 
 test "a repeated limit and direction give the sheet for their last values" with scenarios {
-  expect_sheet(
+  expect_printed(
     "--max-slit 9 --loom sideways --cell-width 2 --cell-height 1 "
       + "--max-slit 2 --loom upright --fold 2 -",
     "AB\nAB\nAB\n",
@@ -809,8 +770,8 @@ test "a repeated limit and direction give the sheet for their last values" with 
 }
 
 test "emoji are seen apart among a byte-order mark, accents and CR line ends" with scenarios {
-  expect_sheet(
-    "--cell-width 1 --cell-height 1 --max-slit 0 --loom upright",
+  expect_printed(
+    "{one_by_one} --max-slit 0 --loom upright",
     "\u{feff}🏽e\u{301}\u{e9}\r🏽👍\u{200b}🏽\r",
     """
       Design: 3 columns by 2 rows, 3 mm wide and 2 mm high.
@@ -831,23 +792,19 @@ test "emoji are seen apart among a byte-order mark, accents and CR line ends" wi
 }
 
 test "emoji inside a word stay in one cell, whatever parts them as letters" with scenarios {
-  expect_sheet(
-    "--cell-width 1 --cell-height 1 --max-slit 1 --loom upright",
-    "👍\u{200b}🏽 👍🏽 🟦🏽\n".repeat(2),
-    """
-      Design: 3 columns by 2 rows, 3 mm wide and 2 mm high.
-      Weave upright, from the front: 3 columns by 2 rows on the loom.
-      Start at the design's bottom edge, with its left edge on your left.
+  expect_printed("{one_by_one} --max-slit 1 --loom upright", "👍\u{200b}🏽 👍🏽 🟦🏽\n".repeat(2), """
+    Design: 3 columns by 2 rows, 3 mm wide and 2 mm high.
+    Weave upright, from the front: 3 columns by 2 rows on the loom.
+    Start at the design's bottom edge, with its left edge on your left.
 
-      1 join in 1 slit.
-      Row  Between columns  From left  From bottom  Colors
-      2    2 and 3               2 mm         1 mm  👍🏽 and 🟦🏽
+    1 join in 1 slit.
+    Row  Between columns  From left  From bottom  Colors
+    2    2 and 3               2 mm         1 mm  👍🏽 and 🟦🏽
 
-      The longest opening left is 1 mm.
-      Woven sideways, it would need 0 joins.
+    The longest opening left is 1 mm.
+    Woven sideways, it would need 0 joins.
 
-      """,
-  )
+    """)
 }
 
 type Few = Int where 1 <= it <= 5
