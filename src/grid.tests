@@ -44,13 +44,13 @@ test "a character that can't be seen is neither a cell nor a difference in color
   expect numbered("red,red\u{200b}\n\u{200b}\nred\u{200d},r\u{ad}ed") == "00/00"
 }
 
-test "nor does it part a letter from its accent" {
+test "an unseen character doesn't part a letter from its accent" {
   unseen = each(Unseen.all.filter(kind => kind is not :joiner | :tag))
   expect numbered("\u{e9}e{unseen.text}\u{301}e") == "001"
   expect numbered(["caf\u{e9}", "cafe{unseen.text}\u{301}", "cafe"].join(each(" ", ","))) == "001"
 }
 
-test "but a joiner or a tag does, since it's inside the character" {
+test "a joiner or a tag parts a letter from its accent, since it's inside the character" {
   unseen = each(Unseen.joiner, Unseen.tag)
   expect numbered("\u{e9}e{unseen.text}\u{301}e") == "012"
   expect numbered(["caf\u{e9}", "cafe{unseen.text}\u{301}", "cafe"].join(each(" ", ","))) == "012"
@@ -79,7 +79,7 @@ test "a zero-width space keeps a swatch from a hand, and two boxed letters from 
   expect numbered("🇦\u{200b}🇫🇷\u{200b}🇫🇷") == "011"
 }
 
-test "but it's still ignored inside a word or a spreadsheet's name" {
+test "a zero-width space is ignored inside a word or a spreadsheet's name" {
   name = each("👍\u{200b}🏽", "🇫\u{200b}🇷", "👩\u{200b}🏽\u{200d}🌾", "🟦\u{200b}🏽")
   expect numbered("{name}{each(" ", ",", "\t")}{name.replace("\u{200b}", "")}") == "00"
 }
@@ -198,7 +198,7 @@ test "a design may be indented with tabs if it's a spreadsheet, or its format is
   expect read(text) fails :leading_space(1)
 }
 
-test "so may it with any other space, even behind a character that can't be seen" {
+test "any space indents a design as a tab does, even behind a character that can't be seen" {
   margin = "{each(Unseen.all).text}{each(spaces.char_list())}"
   expect numbered("a,b\n{margin}b,a") == "01/10"
   expect numbered("a b\n{margin}b a", each(:letters, :words)) == "01/10"
@@ -243,7 +243,7 @@ test "each design that README.md says is misread is read correctly with its form
   expect numbered(text, format) == drawn
 }
 
-test "so is one with a tab after every row" {
+test "letters or words with a tab after every row are read correctly with their format" {
   (text, format) = each(("ab\t\nba\t", Format.letters), ("a b\t\nb a\t", Format.words))
   expect read(text) fails :empty_cell(1, 2)
   expect numbered(text, format) == "01/10"
@@ -439,12 +439,15 @@ test "any text is read or refused, without a panic" (text: Text, format: Format?
 // Generated text seldom has the characters that matter to a reader.
 const tricky = ["a", "b", " ", "\t", ",", ";", "\"", "\n", "\r", "\u{feff}", "\u{301}", "\u{a0}"]
 
-test "so is any mix of separators, quotes and invisible marks" (picks: List<u8>, format: Format?) {
+test "any mix of separators, quotes and unseen marks is read or refused, without a panic" (
+  picks: List<u8>,
+  format: Format?,
+) {
   text = picks.map(pick => tricky[Int(pick) % tricky.size]).join("")
   _ = read(text, format) catch _ { return }
 }
 
-test "so is every text of three such characters" {
+test "every text of three tricky characters is refused, or has at most three cells" {
   format = if each(true, false) { some(each(Format.all)) } else { none }
   for first in tricky {
     for second in tricky {

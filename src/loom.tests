@@ -19,7 +19,7 @@ test "upright, the design's bottom edge is woven first" {
   expect every_step("ABC\nDEE", :upright, :back) == "0,2 ED; 1,1 CB; 1,2 BA"
 }
 
-test "sideways, its left edge is" {
+test "sideways, the design's left edge is woven first" {
   expect every_step("AB\nCD\nED", :sideways, :front) == "0,1 AC; 0,2 CE; 1,1 BD"
   expect every_step("AB\nCD\nED", :sideways, :back) == "0,1 EC; 0,2 CA; 1,2 DB"
 }

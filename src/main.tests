@@ -164,7 +164,7 @@ test "a design that's drawn on spaces is refused, with no report" with scenarios
   })
 }
 
-test "so is any design whose background is any kind of space, and reaches its left edge" (
+test "a background of any kind of space is refused, if it reaches the design's left edge" (
   drawn: Sketch,
   row_pick: u8,
   space_pick: u8,
@@ -428,7 +428,7 @@ test "the kind and number of spaces in a name don't make a slit" with scenarios 
     """)
 }
 
-test "a sheet prints them as one plain space, and a capital or no space still differs"
+test "a sheet prints a name's spaces as one, and a capital or no space still differs"
     with scenarios {
   expect_printed(
     "{one_by_one} --max-slit 1 --loom upright",
@@ -644,7 +644,7 @@ test "--fold without --loom is a wrong option" with scenarios {
   })
 }
 
-test "so is a second --fold, even in the same row" with scenarios {
+test "a second --fold is a wrong option, even in the same row" with scenarios {
   options = each(
     "--loom upright --fold 7 --fold 10",
     "--fold=7 --loom upright --fold 7",
@@ -667,7 +667,7 @@ test "the help doesn't offer a second --fold" with scenarios {
   })
 }
 
-test "any other option may be repeated, and its last value is used" with scenarios {
+test "any option but --fold may be repeated, and its last value is used" with scenarios {
   first = "--cell-width 9 --cell-height 9 --max-slit 9 --unit cm --format words --loom sideways"
   last = "{sizes} --unit mm --format letters --loom upright --from-back --fold 2 flag.txt"
   with_tool(() => {
@@ -881,7 +881,7 @@ test "the whole report matches a plain model" (
   })
 }
 
-test "so does the whole loom sheet, in each direction and from each side" (
+test "the whole loom sheet matches a plain model, in each direction and from each side" (
   sketch: Sketch,
   width: Length,
   height: Length,
@@ -900,7 +900,7 @@ test "so does the whole loom sheet, in each direction and from each side" (
   })
 }
 
-test "so does a sheet with a fold in any row, and one above the last row is refused" (
+test "a sheet with a fold in any row matches a plain model, and a higher fold is refused" (
   sketch: Sketch,
   width: Length,
   height: Length,

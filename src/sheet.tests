@@ -54,7 +54,7 @@ test "counts have commas, and a column is as wide as its widest number" {
     """
 }
 
-test "so has the count of joins that stay in the fold" {
+test "the count of joins that stay in the fold has commas" {
   sizes = Measurements { cell_width: 1, cell_height: 1, max_slit: 0 }
   sheet = text(grid.read("AB".repeat(501)), sizes, :mm, :upright, :front, fold: 1)
   expect sheet.lines()[4] == "1,001 joins stay in the fold, to keep within your limit."

@@ -29,7 +29,7 @@ fn stretches(length: Size, joined: [Size]) -> List<Int> {
   sizes
 }
 
-test "of all the ways to join a slit, it's the one with the fewest joins, evenly spread" {
+test "of all the ways to join a slit, the one that's chosen has the fewest joins, evenly spread" {
   length = each(1..=10)
   may_stay_open = each(0..=10)
   rows = List.filled_by(length, row => Size(row))
