@@ -26,6 +26,8 @@ test "each design that README.md says is misread is read correctly with its form
     ("red\ntan", Format.csv, "012/345", "0/1"),
     ("dark red\ndark tan", Format.csv, "01/02", "0/1"),
     ("255,0,0\n0,0,255", Format.tabs, "011/110", "0/1"),
+    (".\t,\t.", Format.tabs, "00", "010"),
+    (".\t;\t.", Format.tabs, "00", "010"),
   )
 
   expect numbered(text) == guessed
