@@ -85,7 +85,13 @@ pub fn read(bytes: [u8], format: Format? = none) -> Design {
 
   text = bytes.utf8() else fail Problem.not_text
   lines = lines_of(text)
-  read_lines(lines, choose_layout(lines, format))
+  layout = choose_layout(lines, format)
+  prove format is not none or separators.suggests_spreadsheet(lines) or layout is :letters | :words
+  prove format is not none
+    or separators.suggests_spreadsheet(lines)
+    or not lines.any(line => is_row(line, layout))
+    or every line in lines { not begins_with_space(line) }
+  read_lines(lines, layout)
 }
 
 fn read_lines(lines: [Line], layout: Layout) -> Design {
