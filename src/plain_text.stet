@@ -9,9 +9,11 @@ pub data Line {
   text: Text,  // the same, normalized
 }
 
-// CR LF is one line break. If the text ends with a line break, its last line is empty.
+// CR LF is one line break, even with unseen characters between the two. If the text ends with a
+// line break, its last line is empty.
 pub fn lines_of(input: Str) -> List<Line> {
   var lines = List<Line>(), start: Size = 0, follows_cr = false
+  lines.reserve(input.count("\n") + 1)
   for (at, c) in unicode.char_indices(input) {
     if is_line_break(c) {
       if not (follows_cr and c == '\n') { lines.push(Line(input[start..at])) }
@@ -54,17 +56,21 @@ pub fn single_spaced(line: Str) -> Text {
   text
 }
 
-// Joiners and tags stay where they make an emoji: a joiner goes between its parts, and tags after
-// a black flag say whose flag it is.
 fn without_unseen(raw: Str) -> Text {
+  if not raw.chars.any(is_always_dropped) { return without_stray_joiners(raw) }
+
   var text = ""
   text.reserve(raw.size)
   for c in raw.chars {
-    if not is_unseen(c) or is_joiner_or_tag(c) { text.push_char(c) }
+    if not is_always_dropped(c) { text.push_char(c) }
   }
 
-  if not text.chars.any(is_joiner_or_tag) { return text }
+  if text.chars.any(is_joiner_or_tag) { without_stray_joiners(text) } else { text }
+}
 
+// Joiners and tags stay where they make an emoji: a joiner goes between its parts, and tags after
+// a black flag say whose flag it is.
+fn without_stray_joiners(text: Str) -> Text {
   var seen = ""
   seen.reserve(text.size)
   for letter in unicode.graphemes(text) {
@@ -78,6 +84,8 @@ fn without_unseen(raw: Str) -> Text {
 
 // The Hangul fillers are the only letters that Unicode calls ignorable. They take up a cell's room.
 pub fn is_unseen(c: Char) -> Bool { unicode.is_default_ignorable(c) and not unicode.is_letter(c) }
+
+fn is_always_dropped(c: Char) -> Bool { not is_joiner_or_tag(c) and is_unseen(c) }
 
 fn is_joiner_or_tag(c: Char) -> Bool { c == joiner or is_tag(c) }
 
