@@ -2,7 +2,7 @@
 import unicode
 import ./design { Design }
 import ./lengths { Millionths }
-import ./plan { Advice, Measurements, Plan, Work }
+import ./plan { Measurements, Plan, Work }
 import ./slits { Direction, Slit }
 
 // Only a label: all lengths are in the same unit, so nothing is converted.
